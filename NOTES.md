@@ -1,0 +1,27 @@
+# Notes
+
+## Open questions
+SPEC.md is silent on each of these. The program does what the answer says.
+1. **What if a refit has earned more than a cancellation lets the seller keep?** The refund follows
+   the curve at sale, and closed months can't change, so the difference is reversed as a *negative*
+   amount in the first month that's still open.
+2. **Does part of a month earn anything?** No. A curve has a point for each month, and nothing is
+   assumed between them. A contract reaches point n on the nth monthly anniversary of its sale, or on
+   the 1st of the following month if that month has no such day.
+3. **Does a refit apply to contracts that were already sold?** Yes, from the month in which it takes
+   effect. What's still unearned is spread over what's left of the new curve, with no catch-up for
+   earlier months. If nothing is left of the new curve, it's all earned at the next anniversary.
+4. **Does a contract have a term?** Only its curves say how long it earns, so a longer or shorter
+   refit lengthens or shortens that.
+5. **Who may do what?** One server keeps one seller's books. Actuaries upload curves, sales staff
+   record sales and cancellations, and finance closes months. All of them may read everything.
+
+## Rules that must always hold
+1. A stored curve never decreases, and ends at exactly one million.
+2. A contract never earns more than its price.
+3. What a closed month earned never changes, whatever is refitted, sold or canceled afterward.
+4. A refund is the price minus what the curve in force at sale had earned by the cancellation date.
+   It's never negative, and nobody is refunded twice.
+5. No cent is lost or counted twice: in the end, what a contract earned and what was refunded add up
+   to its price.
+6. A close that's interrupted and rerun gives exactly the figures of an uninterrupted one.
