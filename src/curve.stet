@@ -22,3 +22,18 @@ pub fn Curve.of(take points: List<Ppm>) -> Curve? {
 
   if points.is_sorted() and points.last() == some(million) { Curve { points } } else { none }
 }
+
+// The share that's expected once a contract is `age` whole months old.
+pub fn Curve.share_at(self, age: Size) -> Ppm {
+  claim if age == 0 { result == 0 }
+  claim if 1 <= age <= @points.size { result == @points[age - 1] }
+  claim if age >= @points.size { result == million }
+
+  if age == 0 { 0 } else if age <= @points.size { @points[age - 1] } else { million }
+}
+
+pub proof fn share_never_falls(curve: Curve, younger: Size, older: Size) {
+  require younger <= older
+
+  claim curve.share_at(younger) <= curve.share_at(older)
+}

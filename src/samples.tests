@@ -1,0 +1,10 @@
+// Short ways for tests to write values that are known to be valid.
+import time { Date }
+import ./curve { Curve, Ppm }
+
+pub fn date(text: Str) -> Date { Date.parse(text) else panic("that isn't a date") }
+
+pub fn curve_of(points: [Int]) -> Curve {
+  Curve.of(points.map(point => Ppm.of(point) else panic("that isn't a share")))
+    else panic("that isn't a curve")
+}
