@@ -1,7 +1,7 @@
 // How much of a contract's price has been earned by a given time, and what a cancellation refunds.
 // Everything here is arithmetic on plain values.
-import time { Date }
-import ./curve { Curve, million }
+import time { Date, YearMonth }
+import ./curve { Curve, million, share_never_falls }
 
 // Up to 100 million in whole units, which leaves room to multiply by a share and to add up a book.
 pub type Cents = Int where 0 <= it <= 10_000_000_000
@@ -26,9 +26,115 @@ pub proof fn refund_never_grows(sale: Sale, earlier: Date, later: Date) {
 
   claim sale.refund_on(later) <= sale.refund_on(earlier)
 
-  curve.share_never_falls(
+  share_never_falls(
     sale.curve,
     sale.sold_on.months_until(earlier),
     sale.sold_on.months_until(later),
   )
+}
+
+// A later curve for the contract's product line, and the first month that's earned along it.
+pub data Refit { month: YearMonth, curve: Curve }
+
+// The contract's age in whole months as `month` begins.
+fn Sale.age_entering(self, month: YearMonth) -> Size {
+  claim result == max(@sold_on.months_until(month.first_day()), 0)
+
+  months = @sold_on.year_month().months_until(month)
+  max(if @sold_on.day == 1 { months } else { months - 1 }, 0)
+}
+
+// Its age once the last day of `month` is over.
+fn Sale.age_leaving(self, month: YearMonth) -> Size {
+  claim if month.first_day().plus_months(1) is some(next) {
+    result == max(@sold_on.months_until(next), 0)
+  }
+
+  months = @sold_on.year_month().months_until(month)
+  max(if @sold_on.day == 1 { months + 1 } else { months }, 0)
+}
+
+// What a contract has earned at `age`, if it took up `curve` at the age `start` with `earned`
+// behind it. The rest of the price is spread over the rest of the curve.
+fn earned_along(curve: Curve, price: Cents, start: Size, earned: Cents, age: Size) -> Cents {
+  require earned <= price
+
+  claim earned <= result <= price
+  claim if age > start and age >= curve.points.size { result == price }
+
+  if age <= start { return earned }
+  passed = curve.share_at(start)
+  if passed == million { return price }
+
+  proof share_never_falls(curve, start, age)
+  earned + (price - earned) * (curve.share_at(age) - passed) / (million - passed)
+}
+
+// The definition of earning: a refit starts from whatever the curves before it had earned.
+spec fn Sale.earned_at(self, age: Size, refits: [Refit]) -> Int {
+  claim 0 <= result <= @price
+
+  latest = refits.last() else return @price * @curve.share_at(age) / million
+  earlier = refits[..refits.size - 1]
+  start = @age_entering(latest.month)
+  if age <= start { return @earned_at(age, earlier) }
+
+  earned_along(latest.curve, @price, start, @earned_at(start, earlier), age)
+}
+
+// What the contract has earned by the end of `month`, unless it's canceled. Rounding this total,
+// and not each month's amount, means that no cent is left over at the end.
+pub fn Sale.earned_through(self, month: YearMonth, refits: [Refit]) -> Cents {
+  require every i in 1..refits.size { refits[i - 1].month <= refits[i].month }
+
+  claim result == @earned_at(@age_leaving(month), refits)
+  claim result <= @price
+
+  age = @age_leaving(month)
+  var current = @curve, start: Size = 0, earned: Cents = 0
+  for at, refit in refits {
+    invariant earned <= @price and start <= age
+    invariant if at < refits.size { start <= @age_entering(refits[at].month) }
+    invariant every between: Size {
+      if start <= between <= age {
+        @earned_at(between, refits[..at]) == earned_along(current, @price, start, earned, between)
+      }
+    }
+
+    next_start = @age_entering(refit.month)
+    if next_start >= age { continue }
+    earned = earned_along(current, @price, start, earned, next_start)
+    start = next_start
+    current = refit.curve
+  }
+
+  earned_along(current, @price, start, earned, age)
+}
+
+pub proof fn refit_only_applies_going_forward(
+  sale: Sale,
+  month: YearMonth,
+  refits: [Refit],
+  later: Refit,
+) {
+  require month < later.month
+
+  claim sale.earned_at(sale.age_leaving(month), refits + [later])
+    == sale.earned_at(sale.age_leaving(month), refits)
+}
+
+// However a curve is refitted, it never takes back what was earned.
+pub proof fn earnings_never_fall(sale: Sale, younger: Size, older: Size, refits: [Refit]) {
+  require younger <= older
+
+  claim sale.earned_at(younger, refits) <= sale.earned_at(older, refits)
+
+  share_never_falls(sale.curve, younger, older)
+  if refits.last() is some(latest) {
+    earlier = refits[..refits.size - 1]
+    start = sale.age_entering(latest.month)
+    earnings_never_fall(sale, younger, older, earlier)
+    if younger <= start { earnings_never_fall(sale, younger, start, earlier) }
+    share_never_falls(latest.curve, younger, older)
+  }
 }

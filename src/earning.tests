@@ -1,4 +1,4 @@
-import ./samples { curve_of, date }
+import ./samples { curve_of, date, month_of }
 
 fn sale(price: Cents, sold_on: Str, points: [Int]) -> Sale {
   Sale { price, sold_on: date(sold_on), curve: curve_of(points) }
@@ -27,4 +27,48 @@ test "a fraction of a cent goes to the customer" {
 test "the largest price doesn't overflow" {
   sold = sale(10_000_000_000, "2026-01-01", [999_999, million])
   expect sold.refund_on(date("2026-02-01")) == 10_000
+}
+
+fn refit(month: Str, points: [Int]) -> Refit {
+  Refit { month: month_of(month), curve: curve_of(points) }
+}
+
+// The totals at the end of each month from January to June.
+fn half_year(sold: Sale, refits: [Refit]) -> List<Int> {
+  month_of("2026-01")
+    .through(month_of("2026-06"))
+    .map(month => Int(sold.earned_through(month, refits)))
+}
+
+const four_months = [100_000, 400_000, 800_000, million]
+
+test "a contract earns along its curve, as each of its months is completed" {
+  expect half_year(sale(1000, "2026-01-01", four_months), []) == [100, 400, 800, 1000, 1000, 1000]
+  expect half_year(sale(1000, each("2026-01-02", "2026-01-31", "2026-02-01"), four_months), [])
+    == [0, 100, 400, 800, 1000, 1000]
+}
+
+test "rounding leaves no cent behind" {
+  thirds = sale(100, "2026-01-01", [333_333, 666_666, million])
+  expect half_year(thirds, []) == [33, 66, 100, 100, 100, 100]
+}
+
+test "a refit spreads what's unearned over the rest of its own curve" {
+  sold = sale(1000, "2026-01-01", four_months)
+  slower = refit("2026-03", [50_000, 200_000, 400_000, 600_000, 800_000, million])
+  expect half_year(sold, [slower]) == [100, 400, 550, 700, 850, 1000]
+
+  faster = refit("2026-04", [500_000, 600_000, 700_000, 900_000, million])
+  expect half_year(sold, [slower, faster]) == [100, 400, 550, 850, 1000, 1000]
+}
+
+test "a refit that has already run out earns the rest at once" {
+  sold = sale(1000, "2026-01-01", four_months)
+  expect half_year(sold, [refit("2026-03", [million])]) == [100, 400, 1000, 1000, 1000, 1000]
+}
+
+test "of two refits in one month, only the later counts" {
+  sold = sale(1000, "2026-01-01", four_months)
+  later = refit("2026-03", [0, 0, 500_000, million])
+  expect half_year(sold, [refit("2026-03", [million]), later]) == [100, 400, 700, 1000, 1000, 1000]
 }

@@ -1,5 +1,5 @@
 // Short ways for tests to write values that are known to be valid.
-import time { Date }
+import time { Date, YearMonth }
 import ./curve { Curve, Ppm }
 
 pub fn date(text: Str) -> Date { Date.parse(text) else panic("that isn't a date") }
@@ -8,3 +8,5 @@ pub fn curve_of(points: [Int]) -> Curve {
   Curve.of(points.map(point => Ppm.of(point) else panic("that isn't a share")))
     else panic("that isn't a curve")
 }
+
+pub fn month_of(text: Str) -> YearMonth { YearMonth.parse(text) else panic("that isn't a month") }
