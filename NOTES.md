@@ -25,3 +25,8 @@ SPEC.md is silent on each of these. The program does what the answer says.
 5. No cent is lost or counted twice: in the end, what a contract earned and what was refunded add up
    to its price.
 6. A close that's interrupted and rerun gives exactly the figures of an uninterrupted one.
+
+## Other rules
+- Dates are in UTC, and a sale can't be dated in the future.
+- A curve can be added or replaced only for a date after its line's last recorded sale, so the curve
+  that was in force at a sale never changes.

@@ -61,3 +61,13 @@ pub Actuary is verbs.Caller<Text> {
     Actuary { caller: by }
   }
 }
+
+pub check Seller { pub caller: SignedIn<Text> }
+
+pub Seller is verbs.Caller<Text> {
+  checks = ["sales"]
+  fn admit(take by: SignedIn<Text>, _given: (), edit _tx: verbs.NoDatabase) -> Seller {
+    require_team(by, :sales)
+    Seller { caller: by }
+  }
+}

@@ -2,14 +2,16 @@
 import error
 import json { Json }
 import time { Date }
-import server/http { Request, Response }
+import server/http { Request, Response, SignedIn }
 import server/verbs { Verbs }
 import ./access { Actuary }
 import ./curve { Curve, Ppm }
+import ./paging { Paging }
 import ./state { Code, database }
 
 pub fn add_routes(edit router: http.Router<Text>) {
   router.write("PUT /lines/:line/curves/:effective", put_curve)
+  router.read("GET /lines/:line/curves", list_curves)
 }
 
 // A hundred years of months is far more than any appliance lasts.
@@ -26,8 +28,29 @@ fn put_curve(by: Actuary, request: Request, line: Code, effective: Date, body: U
   )
 
   database.write(request, by.caller, (state, _) => {
+    if state.has_sale_since(line, effective) {
+      fail error.conflict(
+        "a curve has to take effect after the line's last sale",
+        code: "already_sold",
+      )
+    }
+
     status: u16 = if state.curves.has((line, effective)) { 200 } else { 201 }
     state.curves.put((line, effective), curve)
     http.json_of(status, CurveReply { line, effective, cumulative_ppm: curve.points })
+  })
+}
+
+data CurvesReply is Json { curves: List<CurveReply>, next: Text? }
+
+fn list_curves(_: SignedIn<Text>, request: Request, line: Code, paging: Paging) -> CurvesReply {
+  database.read(request, state => {
+    page = state.curves.all()
+      .under(line)
+      .page(paging.from, paging.limit, ((_, effective), curve) => {
+        CurveReply { line, effective, cumulative_ppm: curve.points }
+      })
+
+    CurvesReply { curves: page.items, next: page.next }
   })
 }

@@ -1,5 +1,5 @@
 import server/scenarios { anonymous, kill, start }
-import ./scenes { accountant, seller, upload, with_server }
+import ./scenes { accountant, expect_refusal, sell, seller, upload, with_server }
 
 with scenarios
 
@@ -35,5 +35,24 @@ test "only an actuary may upload a curve" {
     expect anonymous().with_header("authorization", "Bearer guess").put(path, body).status() == 401
     expect seller().put(path, body).status() == 403
     expect accountant().put(path, body).status() == 403
+  })
+}
+
+test "a curve can be added or replaced only after its line's last sale" {
+  with_server(() => {
+    _ = upload("washers", "2026-01-01", [500_000, 1_000_000])
+    _ = sell("W-1", "washers", 1000, "2026-03-10")
+    for date in ["2025-12-01", "2026-01-01", "2026-03-10"] {
+      expect_refusal(upload("washers", date, [1_000_000]), 409, "already_sold")
+    }
+
+    expect upload("washers", "2026-03-11", [1_000_000]).status() == 201
+    expect upload("washers", "2026-03-11", [0, 1_000_000]).status() == 200
+    expect upload("washer", "2026-01-01", [1_000_000]).status() == 201
+
+    listed = seller().get("/lines/washers/curves")
+    expect listed.int_at("curves.size") == 2
+    expect listed.json_at("curves.0.cumulative_ppm") == "[500000,1000000]"
+    expect listed.json_at("curves.1.cumulative_ppm") == "[0,1000000]"
   })
 }

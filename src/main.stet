@@ -2,6 +2,7 @@
 //
 // What must never happen, and what stops it:
 // - A stored curve decreases, or doesn't end at one million. The claims on `Curve` rule that out.
+// - A contract has any curve but the one in force at its sale. `State.rules` refuses that.
 
 import cores
 import settings
@@ -10,11 +11,13 @@ import server/config
 import server/http
 import server/saved_state
 import ./access
+import ./contract_routes
 import ./curve_routes
 import ./state { database }
 
 fn add_routes(edit router: http.Router<Text>) {
   curve_routes.add_routes(edit router)
+  contract_routes.add_routes(edit router)
   router.health("/healthz", () => true)
 }
 
@@ -23,7 +26,7 @@ fn main() {
   host = settings.host("HOST") else "127.0.0.1"
   port = settings.port("PORT") else 8080
   tokens = access.Tokens.from_env()
-  http_config = http.Config { max_body: 65_536, logged_params: ["line", "effective"] }
+  http_config = http.Config { max_body: 65_536, logged_params: ["line", "effective", "id"] }
 
   // Check the settings first, since opening the data may upgrade it, and that can't be undone.
   http_config.validate(host)

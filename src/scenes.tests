@@ -24,3 +24,13 @@ pub fn upload(line: Str, effective: Str, points: [Int]) -> Reply {
   body = json.object().put("cumulative_ppm", points).finish()
   actuary().put("/lines/{line}/curves/{effective}", body)
 }
+
+pub fn sell(id: Str, line: Str, price: Int, sold_on: Str) -> Reply {
+  body = json.object().put("id", id).put("line", line).put("price_cents", price)
+  seller().post("/contracts", body.put("sold_on", sold_on).finish())
+}
+
+pub fn expect_refusal(reply: Reply, status: Int, code: Str) {
+  expect reply.status() == status
+  expect reply.text_at("error") == code
+}

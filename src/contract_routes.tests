@@ -1,0 +1,51 @@
+import tasks
+import server/scenarios
+import ./scenes { accountant, expect_refusal, sell, upload, with_server }
+
+with scenarios
+
+test "a contract is stored with the curve in force on the day of its sale" {
+  with_server(() => {
+    _ = upload("washers", "2026-01-01", [500_000, 1_000_000])
+    _ = upload("washers", "2026-03-10", [1_000_000])
+    expect sell("W-1", "washers", 1000, "2026-03-10").text_at("curve_effective") == "2026-03-10"
+    expect sell("W-2", "washers", 2500, "2026-03-09").status() == 201
+
+    stored = accountant().get("/contracts/W-2")
+    expect stored.text_at("curve_effective") == "2026-01-01"
+    expect stored.int_at("price_cents") == 2500
+    expect accountant().get("/contracts/W-3").status() == 404
+
+    next = accountant().get("/contracts?limit=1").text_at("next")
+    expect accountant().get("/contracts?from={next}").text_at("contracts.0.id") == "W-2"
+  })
+}
+
+test "a bad sale is refused" {
+  with_server(() => {
+    _ = upload("dryers", "2026-01-01", [1_000_000])
+    expect_refusal(sell("D-1", "dryers", 1000, "2025-12-31"), 422, "no_curve")
+    expect_refusal(sell("D-1", "washers", 1000, "2026-01-01"), 422, "no_curve")
+    expect_refusal(sell("D-1", "dryers", 1000, "2027-03-02"), 422, "future_date")
+    for price in [-1, 10_000_000_001] {
+      expect sell("D-1", "dryers", price, "2026-01-01").status() == 400
+    }
+
+    for id in ["", "=1+1", "-1", "a,b"] {
+      expect sell(id, "dryers", 1000, "2026-01-01").status() == 400
+    }
+
+    expect sell("D-1", "dryers", 1000, "2027-03-01").status() == 201
+  })
+}
+
+test "when two requests sell the same contract, only one succeeds" {
+  with_server(() => {
+    _ = upload("dryers", "2026-01-01", [1_000_000])
+    statuses = simulate(only: [], () => {
+      tasks.map_index(2, _ => sell("D-1", "dryers", 1000, "2026-01-01").status())
+    })
+
+    expect statuses.has(201) and statuses.has(409)
+  })
+}
