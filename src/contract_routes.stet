@@ -51,7 +51,7 @@ fn post_contract(by: Seller, request: Request, new: NewContract) -> Response {
       else fail error.new(422, "the line had no curve on that date", code: "no_curve")
 
     sale = Sale { price: new.price_cents, sold_on: new.sold_on, curve }
-    contract = Contract(new.line, sale, effective)
+    contract = Contract(new.line, sale, effective, new.sold_on.year_month())
     state.contracts.insert(new.id, contract)
     Created(reply_for(new.id, contract)).respond()
   })
