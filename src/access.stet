@@ -71,3 +71,13 @@ pub Seller is verbs.Caller<Text> {
     Seller { caller: by }
   }
 }
+
+pub check Accountant { pub caller: SignedIn<Text> }
+
+pub Accountant is verbs.Caller<Text> {
+  checks = ["finance"]
+  fn admit(take by: SignedIn<Text>, _given: (), edit _tx: verbs.NoDatabase) -> Accountant {
+    require_team(by, :finance)
+    Accountant { caller: by }
+  }
+}

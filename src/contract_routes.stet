@@ -1,11 +1,11 @@
 // The routes for selling contracts and looking them up.
 import error
 import json { Json }
-import time { Date }
+import time { Date, YearMonth }
 import server/http { Created, Reply, Request, Response, SignedIn }
 import server/verbs { Verbs }
 import ./access { Seller }
-import ./contract { Contract }
+import ./contract { Amount, Contract }
 import ./earning { Cents, Sale }
 import ./paging { Paging }
 import ./state { Code, database }
@@ -22,6 +22,9 @@ data ContractReply is Json {
   price_cents: Int,
   sold_on: Date,
   curve_effective: Date,
+  booked_in: YearMonth,
+  earned_cents: Int,
+  earned_by_month: Map<YearMonth, Amount>,
 }
 
 fn reply_for(id: Str, contract: Contract) -> ContractReply {
@@ -31,6 +34,9 @@ fn reply_for(id: Str, contract: Contract) -> ContractReply {
     price_cents: contract.sale.price,
     sold_on: contract.sale.sold_on,
     curve_effective: contract.curve_effective,
+    booked_in: contract.booked_in,
+    earned_cents: contract.total_earned(),
+    earned_by_month: contract.earned,
   }
 }
 
@@ -51,7 +57,7 @@ fn post_contract(by: Seller, request: Request, new: NewContract) -> Response {
       else fail error.new(422, "the line had no curve on that date", code: "no_curve")
 
     sale = Sale { price: new.price_cents, sold_on: new.sold_on, curve }
-    contract = Contract(new.line, sale, effective, new.sold_on.year_month())
+    contract = Contract(new.line, sale, effective, state.booking_month(new.sold_on))
     state.contracts.insert(new.id, contract)
     Created(reply_for(new.id, contract)).respond()
   })

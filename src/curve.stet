@@ -7,8 +7,9 @@ pub const million = 1_000_000
 // A share of lifetime claims, in parts per million.
 pub type Ppm = Int where 0 <= it <= million
 
-// The first point is the share by the end of the first month.
-pub type Curve { pub readonly points: List<Ppm> }
+// The first point is the share by the end of the first month. The points are shared, since a close
+// copies each refit for each contract.
+pub type Curve { pub readonly points: Frozen<List<Ppm>> }
   claim @points.is_sorted()
   claim @points.size > 0 and @points[@points.size - 1] == million
 
@@ -20,7 +21,11 @@ pub fn Curve.of(take points: List<Ppm>) -> Curve? {
   claim (result is not none) == (old points.is_sorted() and old points.last() == some(million))
   claim if result is some(curve) { curve.points == old points }
 
-  if points.is_sorted() and points.last() == some(million) { Curve { points } } else { none }
+  if points.is_sorted() and points.last() == some(million) {
+    Curve { points: Frozen.of(points) }
+  } else {
+    none
+  }
 }
 
 // The share that's expected once a contract is `age` whole months old.

@@ -35,6 +35,10 @@ fn put_curve(by: Actuary, request: Request, line: Code, effective: Date, body: U
       )
     }
 
+    if state.has_close_since(line, effective) {
+      fail error.conflict("a refit has to take effect in an open month", code: "month_closed")
+    }
+
     status: u16 = if state.curves.has((line, effective)) { 200 } else { 201 }
     state.curves.put((line, effective), curve)
     http.json_of(status, CurveReply { line, effective, cumulative_ppm: curve.points })

@@ -13,11 +13,13 @@ import server/saved_state
 import ./access
 import ./contract_routes
 import ./curve_routes
+import ./month_routes
 import ./state { database }
 
-fn add_routes(edit router: http.Router<Text>) {
+fn add_routes(edit router: http.Router<Text>, batch_size: Size) {
   curve_routes.add_routes(edit router)
   contract_routes.add_routes(edit router)
+  month_routes.add_routes(edit router, batch_size)
   router.health("/healthz", () => true)
 }
 
@@ -25,8 +27,12 @@ fn main() {
   system.private_file_modes()  // so that this machine's other users can't read what it saves
   host = settings.host("HOST") else "127.0.0.1"
   port = settings.port("PORT") else 8080
+  batch_size = settings.int("CLOSE_BATCH", 1, 10_000) else 500
   tokens = access.Tokens.from_env()
-  http_config = http.Config { max_body: 65_536, logged_params: ["line", "effective", "id"] }
+  http_config = http.Config {
+    max_body: 65_536,
+    logged_params: ["line", "effective", "id", "month"],
+  }
 
   // Check the settings first, since opening the data may upgrade it, and that can't be undone.
   http_config.validate(host)
@@ -38,7 +44,7 @@ fn main() {
         http_config,
         request => tokens.sign_in(request),
         http.coded_errors,
-        add_routes,
+        router => add_routes(edit router, batch_size),
         store: database.upkeep(),
       )
     })

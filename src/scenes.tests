@@ -1,16 +1,17 @@
 // Helpers for the tests that run the real server on a simulated network, disk and clock. A scene
 // begins on 2027-03-01.
 import json
-import server/scenarios { Reply, TestClient, as_user }
+import server/scenarios { Reply, TestClient, as_user, becomes_true }
 import ./main
 
-pub const token_settings: List<Str> = [
+pub const server_settings: List<Str> = [
+  "CLOSE_BATCH=2",  // so that a few contracts take several batches
   "ACTUARY_TOKENS=ann:token-of-the-actuary",
   "SALES_TOKENS=sam:token-of-the-seller",
   "FINANCE_TOKENS=fay:token-of-the-accountant",
 ]
 
-pub fn with_server(scene: fn()) { scenarios.run(main.main, settings: token_settings, scene) }
+pub fn with_server(scene: fn()) { scenarios.run(main.main, settings: server_settings, scene) }
 
 fn client(name: Str, token: Str) -> TestClient {
   as_user(name).with_header("authorization", "Bearer {token}")
@@ -33,4 +34,17 @@ pub fn sell(id: Str, line: Str, price: Int, sold_on: Str) -> Reply {
 pub fn expect_refusal(reply: Reply, status: Int, code: Str) {
   expect reply.status() == status
   expect reply.text_at("error") == code
+}
+
+pub fn start_close(month: Str) -> Reply { accountant().post("/months/{month}/close", "") }
+
+// Closes the month, waits for that to finish, and returns its figures.
+pub fn close(month: Str) -> Reply {
+  expect start_close(month).end is :status(200 | 202)
+  expect becomes_true(1m, () => accountant().get("/months/{month}").text_at("status") == "closed")
+  accountant().get("/months/{month}")
+}
+
+pub fn earned_by_month(id: Str) -> Text {
+  accountant().get("/contracts/{id}").json_at("earned_by_month")
 }

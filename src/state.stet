@@ -1,10 +1,11 @@
 // The stored data, and the rules that every change to it has to pass.
-import time { Date }
+import time { Date, YearMonth }
 import server/saved_state { Tx }
 import server/store
 import ./access { Team }
 import ./contract { Contract }
 import ./curve { Curve }
+import ./earning { Refit }
 
 // A contract's id, or a product line's name. It goes in paths and in the ledger's CSV, so it can't
 // hold anything that a spreadsheet would run as a formula.
@@ -18,11 +19,26 @@ fn is_code(text: Str) -> Bool {
     and text.bytes.all(byte => byte.is_letter() or byte.is_digit() or byte is '.' | '-' | '_')
 }
 
-pub data ContractIndexes { sold_in_line: store.Index<(Text, Date)> }
+pub data ContractIndexes { sold_on: store.Index<Date>, sold_in_line: store.Index<(Text, Date)> }
 
 pub ContractIndexes is store.Indexes<Text, Contract> {
   fn add_keys(edit self, _id: Text, contract: Contract) {
+    @sold_on.add(contract.sale.sold_on)
     @sold_in_line.add((contract.line, contract.sale.sold_on))
+  }
+}
+
+// How far a close has got. It goes through the contracts in the order of their ids.
+pub data Progress { last_id: Text, resume_at: Moment }
+
+// A month whose close has begun, with its totals so far. It's closed once `progress` is none.
+pub data Close { progress: Progress?, contracts: Int = 0, earned: Int = 0 }
+
+pub data CloseIndexes { resumes: store.Due }
+
+pub CloseIndexes is store.Indexes<YearMonth, Close> {
+  fn add_keys(edit self, _month: YearMonth, close: Close) {
+    @resumes.add(close.progress?.resume_at)
   }
 }
 
@@ -30,6 +46,7 @@ pub type State {
   // By product line, and the date from which the curve is in force.
   pub curves: store.Table<(Text, Date), Curve> = store.Table(),
   pub contracts: store.Table<Text, Contract, store.InMemory, ContractIndexes> = store.Table(),
+  pub closes: store.Table<YearMonth, Close, store.InMemory, CloseIndexes> = store.Table(),
 }
 
 pub State is store.Tables
@@ -46,9 +63,49 @@ pub fn State.has_sale_since(self, line: Str, date: Date) -> Bool {
   @contracts.all_by(it => it.sold_in_line).under(line).from((line, date)).first() is not none
 }
 
+// The line's curves after the one that took effect on `effective`, up to the end of `month`.
+pub fn State.refits(self, line: Str, effective: Date, month: YearMonth) -> List<Refit> {
+  rows = @curves.all().after((line, effective)).through((line, month.last_day()))
+  rows.map(row => Refit { month: row.key().1.year_month(), curve: row.value() })
+}
+
+fn State.latest_close(self) -> YearMonth? { @closes.all().reversed().first().map(row => row.key()) }
+
+fn month_after(month: YearMonth) -> YearMonth {
+  month.plus_months(1) else panic("a month has ended before it's closed")
+}
+
+// Returns none until something has been sold.
+pub fn State.next_to_close(self) -> YearMonth? {
+  if @latest_close() is some(latest) { return month_after(latest) }
+
+  first_sold = try @contracts.all_by(it => it.sold_on).first()
+  first_sold.value().sale.sold_on.year_month()
+}
+
+pub fn State.month_in_progress(self) -> YearMonth? {
+  latest = try @latest_close()
+  if @closes.get(latest)?.progress is not none { latest } else { none }
+}
+
+// The month whose close takes in something that happened on `date`, and is being recorded now.
+// That's its own month, unless that close has already begun.
+pub fn State.booking_month(self, date: Date) -> YearMonth {
+  month = date.year_month()
+  if @latest_close() is some(latest) and month <= latest { month_after(latest) } else { month }
+}
+
+// Whether a curve that took effect on `date` would reach into a close that has begun. A line that
+// has no sales is in no close, so its history can be loaded at any time.
+pub fn State.has_close_since(self, line: Str, date: Date) -> Bool {
+  @booking_month(date) != date.year_month()
+    and @contracts.all_by(it => it.sold_in_line).under(line).first() is not none
+}
+
 pub State is saved_state.Stored {
   fn rules(before: State, after: State, edit tx: Tx) {
-    State { curves, contracts } = after  // A new table won't compile until it's listed here.
+    // A new table won't compile until it's listed here.
+    State { curves, contracts, closes: _ } = after
 
     by_actuary = curves.all_changes(before.curves, (_, _, _) => tx.role == Team.actuaries.role)
     tx.guard_rule("only an actuary changes a curve", by_actuary)

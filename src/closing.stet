@@ -1,0 +1,51 @@
+// The month-end close. It runs in the background, a batch of contracts to each change, and saves
+// its place in the same change, so after a shutdown it goes on from where it was.
+//
+// Its figures can't depend on when it stops or how long it takes, because its inputs are fixed as
+// it begins: from then on, a sale is booked in a later month, and a refit has to be dated in one.
+import error
+import time { YearMonth }
+import ./state { Close, Progress, State }
+
+// Begins the close of `month`, unless it has already begun.
+pub fn begin(edit state: State, month: YearMonth, now: Moment) {
+  if state.closes.has(month) { return }
+
+  if month >= time.date(now).year_month() {
+    fail error.conflict("the month hasn't ended", code: "month_not_over")
+  }
+
+  next = state.next_to_close() else fail error.conflict("nothing has been sold", code: "no_sales")
+  if month != next {
+    fail error.conflict("months close in order, from that of the first sale", code: "out_of_order")
+  }
+
+  if state.month_in_progress() is not none {
+    fail error.conflict("the month before is still closing", code: "still_closing")
+  }
+
+  state.closes.insert(month, Close { progress: Progress { last_id: "", resume_at: now } })
+}
+
+// Takes the close of `month` through its next `batch_size` contracts.
+pub fn advance(edit state: State, month: YearMonth, batch_size: Size) {
+  var close = state.closes.get(month) else panic("a close that's due is there")
+  progress = close.progress else panic("a close that's due is in progress")
+  ids = state.contracts.all().after(progress.last_id).limit(batch_size).keys()
+
+  for id in ids {
+    var contract = state.contracts.get(id) else panic("the walk just found it")
+    if not contract.is_due(month) { continue }
+
+    close.earned += contract.post(
+      month,
+      state.refits(contract.line, contract.curve_effective, month),
+    )
+    close.contracts += 1
+    state.contracts.put(id, contract)
+  }
+
+  close.progress =
+    ids.last().map(last_id => Progress { last_id, resume_at: progress.resume_at + 1ms })
+  state.closes.put(month, close)
+}
