@@ -27,7 +27,7 @@ SPEC.md is silent on each of these. The program does what the answer says.
 6. A close that's interrupted and rerun gives exactly the figures of an uninterrupted one.
 
 ## Other rules
-- Dates are in UTC, and a sale can't be dated in the future.
+- Dates are in UTC, and neither a sale nor a cancellation can be dated in the future.
 - A curve can be added or replaced only for a date after its line's last recorded sale, so the curve
   that was in force at a sale never changes.
 - A refit can't be dated in a month whose close has begun. A month is earned along the curve that's
@@ -35,3 +35,8 @@ SPEC.md is silent on each of these. The program does what the answer says.
 - Months close in order, from that of the earliest sale, and only once they've ended.
 - A sale that's reported after its month's close has begun is booked in the first open month, where
   it catches up on all that it would have earned.
+- A cancellation that's reported that late is settled in the first open month too, and its refund is
+  still as of its own date.
+- A cancellation takes effect as its day begins, and can't be undone. One on the day of the sale
+  refunds the whole price, and one after the curve at sale has ended refunds nothing.
+- A contract's earned total is rounded down to a cent, so a refund is rounded up.

@@ -2,7 +2,8 @@
 // its place in the same change, so after a shutdown it goes on from where it was.
 //
 // Its figures can't depend on when it stops or how long it takes, because its inputs are fixed as
-// it begins: from then on, a sale is booked in a later month, and a refit has to be dated in one.
+// it begins: from then on, a sale or a cancellation is booked in a later month, and a refit has to
+// be dated in one.
 import error
 import time { YearMonth }
 import ./state { Close, Progress, State }
@@ -41,6 +42,7 @@ pub fn advance(edit state: State, month: YearMonth, batch_size: Size) {
       month,
       state.refits(contract.line, contract.curve_effective, month),
     )
+    close.refunded += contract.refund_in(month) else 0
     close.contracts += 1
     state.contracts.put(id, contract)
   }

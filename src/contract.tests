@@ -38,3 +38,27 @@ test "a free contract is posted once" {
   var contract = washer(0, "2026-01")
   expect contract.close("2026-01", "2026-02") == [0, none]
 }
+
+test "a contract earns as usual until the month that settles its cancellation" {
+  var contract = washer(1000, "2026-01")
+  contract.cancel(date("2026-03-20"), month_of("2026-03"))
+  expect contract.cancellation?.refund == 600
+  expect contract.close("2026-01", "2026-04") == [100, 300, 0, none]
+}
+
+test "a cancellation reverses what a faster refit had earned beyond the curve at sale" {
+  var contract = washer(1000, "2026-01")
+  faster = [Refit { month: month_of("2026-02"), curve: curve_of([0, 1_000_000]) }]
+  expect contract.close("2026-01", "2026-02", faster) == [100, 900]
+
+  contract.cancel(date("2026-03-01"), month_of("2026-03"))
+  expect contract.cancellation?.refund == 600
+  expect contract.close("2026-03", "2026-04", faster) == [-600, none]
+}
+
+test "a cancellation earns what a slower refit had held back" {
+  var contract = washer(1000, "2026-01")
+  slower = [Refit { month: month_of("2026-02"), curve: curve_of([0, 0, 0, 1_000_000]) }]
+  contract.cancel(date("2026-03-01"), month_of("2026-03"))
+  expect contract.close("2026-01", "2026-04", slower) == [100, 0, 300, none]
+}

@@ -1,11 +1,11 @@
-// The routes for selling contracts and looking them up.
+// The routes for selling contracts, looking them up and canceling them.
 import error
 import json { Json }
 import time { Date, YearMonth }
 import server/http { Created, Reply, Request, Response, SignedIn }
 import server/verbs { Verbs }
 import ./access { Seller }
-import ./contract { Amount, Contract }
+import ./contract { Amount, CancelError, Contract }
 import ./earning { Cents, Sale }
 import ./paging { Paging }
 import ./state { Code, database }
@@ -14,7 +14,11 @@ pub fn add_routes(edit router: http.Router<Text>) {
   router.write("POST /contracts", post_contract)
   router.read("GET /contracts", list_contracts)
   router.read("GET /contracts/:id", get_contract)
+  router.read("GET /contracts/:id/refund", quote_refund)
+  router.write("POST /contracts/:id/cancel", cancel_contract)
 }
+
+data CancellationReply { date: Date, refund_cents: Int, booked_in: YearMonth }
 
 data ContractReply is Json {
   id: Text,
@@ -25,6 +29,7 @@ data ContractReply is Json {
   booked_in: YearMonth,
   earned_cents: Int,
   earned_by_month: Map<YearMonth, Amount>,
+  cancellation: CancellationReply?,
 }
 
 fn reply_for(id: Str, contract: Contract) -> ContractReply {
@@ -37,6 +42,11 @@ fn reply_for(id: Str, contract: Contract) -> ContractReply {
     booked_in: contract.booked_in,
     earned_cents: contract.total_earned(),
     earned_by_month: contract.earned,
+    cancellation: contract.cancellation.map(canceled => CancellationReply {
+      date: canceled.date,
+      refund_cents: canceled.refund,
+      booked_in: canceled.booked_in,
+    }),
   }
 }
 
@@ -74,4 +84,37 @@ fn list_contracts(_: SignedIn<Text>, request: Request, paging: Paging) -> Contra
 
 fn get_contract(_: SignedIn<Text>, request: Request, id: Code) -> ContractReply {
   database.read(request, state => reply_for(id, error.found(state.contracts.get(id))))
+}
+
+fn refusal_for(reason: CancelError) -> error.Error {
+  match reason {
+    :already_canceled => error.conflict("it's already canceled", code: "already_canceled")
+    :before_sale => error.new(422, "the date is before the sale", code: "before_sale")
+  }
+}
+
+data QuoteQuery is http.Query { date: Date }
+data QuoteReply is Json { date: Date, refund_cents: Int }
+
+fn quote_refund(_: SignedIn<Text>, request: Request, id: Code, query: QuoteQuery) -> QuoteReply {
+  database.read(request, state => {
+    contract = error.found(state.contracts.get(id))
+    refund = contract.quote_refund(query.date) catch reason { fail refusal_for(reason) }
+    QuoteReply { date: query.date, refund_cents: refund }
+  })
+}
+
+data Cancel is Json { date: Date }
+
+fn cancel_contract(by: Seller, request: Request, id: Code, body: Cancel) -> Response {
+  database.write(request, by.caller, (state, tx) => {
+    var contract = error.found(state.contracts.get(id))
+    refuse_future(body.date, tx.now)
+    contract.cancel(body.date, state.booking_month(body.date)) catch reason {
+      fail refusal_for(reason)
+    }
+
+    state.contracts.put(id, contract)
+    http.json_of(200, reply_for(id, contract))
+  })
 }

@@ -1,6 +1,8 @@
 import tasks
 import server/scenarios
-import ./scenes { accountant, expect_refusal, sell, upload, with_server }
+import ./scenes {
+  accountant, cancel, close, earned_by_month, expect_refusal, sell, upload, with_server,
+}
 
 with scenarios
 
@@ -47,5 +49,53 @@ test "when two requests sell the same contract, only one succeeds" {
     })
 
     expect statuses.has(201) and statuses.has(409)
+  })
+}
+
+fn sell_washer() {
+  _ = upload("washers", "2026-01-01", [100_000, 400_000, 800_000, 1_000_000])
+  _ = sell("W-1", "washers", 1000, "2026-01-01")
+}
+
+test "a refund follows the curve at sale, and not a refit" {
+  with_server(() => {
+    sell_washer()
+    expect upload("washers", "2026-02-01", [1_000_000]).status() == 201
+    expect accountant().get("/contracts/W-1/refund?date=2026-03-01").int_at("refund_cents") == 600
+    expect cancel("W-1", "2026-03-01").int_at("cancellation.refund_cents") == 600
+  })
+}
+
+test "a cancellation that's dated in a closed month is settled in the first open one" {
+  with_server(() => {
+    sell_washer()
+    for month in ["2026-01", "2026-02"] { _ = close(month) }
+    expect cancel("W-1", "2026-02-10").json_at("cancellation")
+      == `{"date":"2026-02-10","refund_cents":900,"booked_in":"2026-03"}`
+
+    expect close("2026-03").json_at("totals")
+      == `{"contracts":1,"earned_cents":-300,"refunded_cents":900}`
+    expect close("2026-04").int_at("totals.contracts") == 0
+    expect earned_by_month("W-1") == `{"2026-01":100,"2026-02":300,"2026-03":-300}`
+  })
+}
+
+test "a bad cancellation is refused" {
+  with_server(() => {
+    sell_washer()
+    expect cancel("W-2", "2026-01-01").status() == 404
+    expect_refusal(cancel("W-1", "2025-12-31"), 422, "before_sale")
+    expect_refusal(cancel("W-1", "2027-03-02"), 422, "future_date")
+    expect cancel("W-1", "2027-03-01").int_at("cancellation.refund_cents") == 0
+    expect_refusal(cancel("W-1", "2026-01-01"), 409, "already_canceled")
+  })
+}
+
+test "when two requests cancel the same contract, only one is refunded" {
+  with_server(() => {
+    sell_washer()
+    statuses =
+      simulate(only: [], () => tasks.map_index(2, _ => cancel("W-1", "2026-02-01").status()))
+    expect statuses.has(200) and statuses.has(409)
   })
 }

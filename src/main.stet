@@ -3,6 +3,8 @@
 // What must never happen, and what stops it:
 // - A stored curve decreases, or doesn't end at one million. The claims on `Curve` rule that out.
 // - A contract has any curve but the one in force at its sale. `State.rules` refuses that.
+// - A contract earns more than its price, or has a refund that isn't what the curve at sale gives.
+//   The claims on `Contract` rule those out.
 
 import cores
 import settings

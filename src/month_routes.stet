@@ -24,14 +24,19 @@ pub fn add_routes(edit router: http.Router<Text>, batch_size: Size) {
 }
 
 type Status = closing | closed
-data Totals { contracts: Int, earned_cents: Int }
+data Totals { contracts: Int, earned_cents: Int, refunded_cents: Int }
 data MonthReply is Json { month: YearMonth, status: Status, totals: Totals? }
 
 // A close shows no figures until they're final.
 fn reply_for(month: YearMonth, close: Close) -> MonthReply {
   if close.progress is not none { return MonthReply { month, status: :closing, totals: none } }
 
-  totals = Totals { contracts: close.contracts, earned_cents: close.earned }
+  totals = Totals {
+    contracts: close.contracts,
+    earned_cents: close.earned,
+    refunded_cents: close.refunded,
+  }
+
   MonthReply { month, status: :closed, totals }
 }
 

@@ -16,8 +16,10 @@ test "a close records what each contract earned" {
   with_server(() => {
     sell_washers()
     expect start_close("2026-01").status() == 202
-    expect close("2026-01").json_at("totals") == `{"contracts":2,"earned_cents":100}`
-    expect close("2026-02").json_at("totals") == `{"contracts":3,"earned_cents":1000}`
+    expect close("2026-01").json_at("totals")
+      == `{"contracts":2,"earned_cents":100,"refunded_cents":0}`
+    expect close("2026-02").json_at("totals")
+      == `{"contracts":3,"earned_cents":1000,"refunded_cents":0}`
 
     expect start_close("2026-01").status() == 200
     expect earned_by_month("W-1") == `{"2026-01":100,"2026-02":300}`

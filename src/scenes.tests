@@ -48,3 +48,7 @@ pub fn close(month: Str) -> Reply {
 pub fn earned_by_month(id: Str) -> Text {
   accountant().get("/contracts/{id}").json_at("earned_by_month")
 }
+
+pub fn cancel(id: Str, date: Str) -> Reply {
+  seller().post("/contracts/{id}/cancel", json.object().put("date", date).finish())
+}

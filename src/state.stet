@@ -32,7 +32,7 @@ pub ContractIndexes is store.Indexes<Text, Contract> {
 pub data Progress { last_id: Text, resume_at: Moment }
 
 // A month whose close has begun, with its totals so far. It's closed once `progress` is none.
-pub data Close { progress: Progress?, contracts: Int = 0, earned: Int = 0 }
+pub data Close { progress: Progress?, contracts: Int = 0, earned: Int = 0, refunded: Int = 0 }
 
 pub data CloseIndexes { resumes: store.Due }
 
