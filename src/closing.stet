@@ -35,6 +35,14 @@ pub fn advance(edit state: State, month: YearMonth, batch_size: Size) {
   ids = state.contracts.all().after(progress.last_id).limit(batch_size).keys()
 
   for id in ids {
+    // No other month is posted.
+    invariant every key: Text {
+      if state.contracts.row(key) is some(later) {
+        (old state).contracts.row(key) is some(earlier)
+          and every posted, _ in later.earned { posted == month or earlier.earned.has(posted) }
+      }
+    }
+
     var contract = state.contracts.get(id) else panic("the walk just found it")
     if not contract.is_due(month) { continue }
 

@@ -37,11 +37,14 @@ pub fn Contract.new(
   Contract { line, sale, curve_effective, booked_in }
 }
 
-pub fn Contract.has_terms_of(self, other: Contract) -> Bool {
-  @line == other.line
-    and @sale == other.sale
-    and @curve_effective == other.curve_effective
-    and @booked_in == other.booked_in
+// Whether this has all that `earlier` had, and only adds to it.
+pub fn Contract.continues(self, earlier: Contract) -> Bool {
+  @line == earlier.line
+    and @sale == earlier.sale
+    and @curve_effective == earlier.curve_effective
+    and @booked_in == earlier.booked_in
+    and every month, amount in earlier.earned { @earned.get(month) == some(amount) }
+    and (earlier.cancellation is none or @cancellation == earlier.cancellation)
 }
 
 pub fn Contract.total_earned(self) -> Cents {

@@ -11,12 +11,16 @@ pub data Sale { price: Cents, sold_on: Date, curve: Curve }
 
 // The customer gets back whatever the curve at sale hadn't earned, so rounding is in their favor.
 pub fn Sale.refund_on(self, date: Date) -> Cents {
-  require date >= @sold_on
+  // Each stored contract is tested against this as it's read, so it has an answer for every date.
+  claim never panics
+  claim if date >= @sold_on {
+    result == @price - @price * @curve.share_at(@sold_on.months_until(date)) / million
+  }
 
-  claim result == @price - @price * @curve.share_at(@sold_on.months_until(date)) / million
   claim 0 <= result <= @price
   claim if date == @sold_on { result == @price }
 
+  if date < @sold_on { return @price }  // A contract earns nothing before its sale.
   @price - @price * @curve.share_at(@sold_on.months_until(date)) / million
 }
 

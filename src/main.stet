@@ -5,6 +5,8 @@
 // - A contract has any curve but the one in force at its sale. `State.rules` refuses that.
 // - A contract earns more than its price, or has a refund that isn't what the curve at sale gives.
 //   The claims on `Contract` rule those out.
+// - A closed month's figures change, or a contract is refunded twice. `State.rules` refuses those,
+//   and it's proved that no route or job tries.
 
 import cores
 import settings

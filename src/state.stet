@@ -102,37 +102,77 @@ pub fn State.has_close_since(self, line: Str, date: Date) -> Bool {
     and @contracts.all_by(it => it.sold_in_line).under(line).first() is not none
 }
 
+fn State.is_closing(self, month: YearMonth) -> Bool { @closes.get(month)?.progress is not none }
+
 pub State is saved_state.Stored {
+  // This runs after every change, whichever route or job made it. If a rule is broken, nothing is
+  // saved. state.tests breaks each on purpose.
   fn rules(before: State, after: State, edit tx: Tx) {
     // A new table won't compile until it's listed here.
-    State { curves, contracts, closes: _ } = after
+    State { curves, contracts, closes } = after
+
+    history_kept = contracts.all_changes(before.contracts, (_, was, now) => {
+      earlier = was else return true
+      now is some(later) and later.continues(earlier)
+    })
+
+    kept_history =
+      tx.keeps_rule("a contract keeps its terms, its earnings and its refund", history_kept)
+    proved require kept_history
+
+    posted_by_close = contracts.all_changes(before.contracts, (_, was, now) => {
+      later = now else return true
+      every month, _ in later.earned {
+        (was is some(earlier) and earlier.earned.has(month)) or before.is_closing(month)
+      }
+    })
+
+    kept_posting = tx.keeps_rule("a month is posted only during its close", posted_by_close)
+    proved require kept_posting
+
+    stays_closed = closes.all_old_rows(before.closes, close => close.progress is not none)
+    kept_closed = tx.keeps_rule("a closed month stays as it is", stays_closed)
+    proved require kept_closed
 
     by_actuary = curves.all_changes(before.curves, (_, _, _) => tx.role == Team.actuaries.role)
     tx.guard_rule("only an actuary changes a curve", by_actuary)
 
-    after_sales = curves.all_changes(before.curves, ((line, effective), _, _) => {
-      not before.has_sale_since(line, effective)
+    going_forward = curves.all_changes(before.curves, ((line, effective), _, _) => {
+      not before.has_sale_since(line, effective) and not before.has_close_since(line, effective)
     })
 
-    tx.guard_rule("the curve in force at a sale never changes", after_sales)
+    tx.guard_rule("a curve changes only after its line's sales and closes", going_forward)
 
     sold_properly = contracts.all_changes(before.contracts, (_, was, now) => {
-      if was is none and now is some(new) {
-        tx.role == Team.sales.role
-          and after.curve_in_force(new.line, new.sale.sold_on)
-            == some((new.curve_effective, new.sale.curve))
-      } else {
-        true
-      }
+      if was is not none { return true }
+      new = now else return true
+      tx.role == Team.sales.role
+        and after.curve_in_force(new.line, new.sale.sold_on)
+          == some((new.curve_effective, new.sale.curve))
+        and new.booked_in == before.booking_month(new.sale.sold_on)
     })
 
-    tx.guard_rule("a contract is added by sales, with the curve in force", sold_properly)
+    tx.guard_rule("sales add a contract, with the curve in force, in an open month", sold_properly)
 
-    terms_kept = contracts.all_changes(before.contracts, (_, was, now) => {
-      earlier = was else return true
-      now is some(later) and later.has_terms_of(earlier)
+    canceled_properly = contracts.all_changes(before.contracts, (_, was, now) => {
+      if was?.cancellation is not none { return true }
+      canceled = now?.cancellation else return true
+      tx.role == Team.sales.role and canceled.booked_in == before.booking_month(canceled.date)
     })
 
-    tx.guard_rule("a contract is never removed, and its terms never change", terms_kept)
+    tx.guard_rule("sales cancel a contract, in an open month", canceled_properly)
+
+    begun_properly = closes.all_changes(before.closes, (month, was, _) => {
+      was is not none
+        or (tx.role == Team.finance.role
+          and before.next_to_close() == month
+          and before.month_in_progress() is none)
+    })
+
+    tx.guard_rule("finance closes one month at a time, in order", begun_properly)
+
+    totals_match = contracts.total_change(before.contracts, contract => contract.total_earned())
+      == closes.total_change(before.closes, close => close.earned)
+    tx.guard_rule("the months' totals add up to what the contracts earned", totals_match)
   }
 }

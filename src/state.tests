@@ -1,0 +1,119 @@
+// These tests break each rule in `State.rules` on purpose. The routes never do, so nothing else
+// would notice if a rule were weakened or removed.
+import ./closing
+import ./earning { Cents, Sale }
+import ./samples { curve_of, date, month_of }
+
+fn washer(booked_in: Str, price: Cents = 1000, points: [Int] = [400_000, 1_000_000]) -> Contract {
+  sale = Sale { price, sold_on: date("2026-01-01"), curve: curve_of(points) }
+  Contract("washers", sale, date("2025-01-01"), month_of(booked_in))
+}
+
+const now = Moment.from_seconds(1_800_000_000)  // in January 2027
+
+// January 2026 is closed. W-1 earned 400 in it, and W-2 was canceled.
+fn books() -> State {
+  var state = State {}
+  state.curves.put(("washers", date("2025-01-01")), curve_of([400_000, 1_000_000]))
+  for id in ["W-1", "W-2"] { state.contracts.put(id, washer("2026-01")) }
+  cancel(edit state, "W-2", "2026-01")
+  closing.begin(edit state, month_of("2026-01"), now)
+  for _ in 0..2 { closing.advance(edit state, month_of("2026-01"), 10) }
+  state
+}
+
+fn cancel(edit state: State, id: Str, booked_in: Str) {
+  _ = state.contracts.update(id, row => row.cancel(date("2026-01-01"), month_of(booked_in)))
+}
+
+// Returns the name of the first rule that the edit breaks, or "" if it's allowed.
+fn broken_by(team: Team, make_edit: fn(edit State), before: State = books()) -> Text {
+  var after = copy before, tx = saved_state.fake_tx("pat", now, team.role)
+  make_edit(edit after)
+  saved_state.run_rules(before, after, edit tx)
+  tx.broken_rule?.text() else ""
+}
+
+fn refit(edit state: State, effective: Str) {
+  state.curves.put(("washers", date(effective)), curve_of([1_000_000]))
+}
+
+test "only an actuary changes a curve, and only going forward" {
+  expect broken_by(:actuaries, state => refit(edit state, "2026-02-01")) == ""
+  expect broken_by(:finance, state => refit(edit state, "2026-02-01")).contains("only an actuary")
+  expect broken_by(:actuaries, state => refit(edit state, "2026-01-31")).contains("only after")
+
+  var unclosed = books()
+  unclosed.closes.clear()
+  expect broken_by(:actuaries, state => refit(edit state, "2026-01-01"), unclosed)
+    .contains("only after")
+}
+
+test "sales add a contract, with the curve in force, in an open month" {
+  expect broken_by(:sales, state => state.contracts.put("W-3", washer("2026-02"))) == ""
+
+  (team, contract) = each(
+    (Team.finance, washer("2026-02")),
+    (Team.sales, washer("2026-01")),
+    (Team.sales, washer("2026-02", points: [1_000_000])),
+  )
+  expect broken_by(team, state => state.contracts.put("W-3", contract)).contains("sales add")
+}
+
+test "sales cancel a contract, in an open month" {
+  expect broken_by(:sales, state => cancel(edit state, "W-1", "2026-02")) == ""
+  expect broken_by(:sales, state => cancel(edit state, "W-1", "2026-01")).contains("sales cancel")
+  expect broken_by(:finance, state => cancel(edit state, "W-1", "2026-02")).contains("sales cancel")
+}
+
+fn add_close(edit state: State, month: Str) {
+  state.closes.put(month_of(month), Close { progress: Progress { last_id: "", resume_at: now } })
+}
+
+test "finance closes one month at a time, in order" {
+  expect broken_by(:finance, state => add_close(edit state, "2026-02")) == ""
+  expect broken_by(:sales, state => add_close(edit state, "2026-02")).contains("finance closes")
+  expect broken_by(:finance, state => add_close(edit state, "2026-03")).contains("finance closes")
+
+  var busy = books()
+  add_close(edit busy, "2026-02")
+  expect broken_by(:finance, state => add_close(edit state, "2026-03"), busy)
+    .contains("finance closes")
+}
+
+fn post(edit state: State, id: Str, month: Str) {
+  _ = state.contracts.update(id, row => { _ = row.post(month_of(month), []) })
+}
+
+test "the months' totals add up to what the contracts earned" {
+  var busy = books()
+  add_close(edit busy, "2026-02")
+  expect broken_by(:finance, state => closing.advance(edit state, month_of("2026-02"), 1), busy)
+    == ""
+  expect broken_by(:finance, state => post(edit state, "W-1", "2026-02"), busy).contains("add up")
+}
+
+test "a contract keeps its terms, its earnings and its refund" {
+  expect broken_by(:sales, state => state.contracts.remove("W-2")).contains("keeps its terms")
+
+  original = washer("2026-01")
+  var posted = washer("2026-01"), canceled = washer("2026-01")
+  _ = posted.post(month_of("2026-01"), [])
+  canceled.cancel(date("2026-01-01"), month_of("2026-01"))
+  expect posted.continues(original) and canceled.continues(original)
+  expect not original.continues(posted) and not original.continues(canceled)
+  expect not each(washer("2026-02"), washer("2026-01", price: 999)).continues(original)
+}
+
+test "a month is posted only during its close" {
+  var fresh = books()
+  fresh.contracts.put("W-3", washer("2026-01", price: 0))
+  expect broken_by(:finance, state => post(edit state, "W-3", "2026-01"), fresh)
+    .contains("during its close")
+}
+
+test "a closed month stays as it is" {
+  expect broken_by(:finance, state => {
+    _ = state.closes.update(month_of("2026-01"), close => { close.refunded = 0 })
+  }).contains("stays as it is")
+}
