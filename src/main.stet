@@ -18,12 +18,14 @@ import ./access
 import ./contract_routes
 import ./curve_routes
 import ./month_routes
+import ./schedule
 import ./state { database }
 
 fn add_routes(edit router: http.Router<Text>, batch_size: Size) {
   curve_routes.add_routes(edit router)
   contract_routes.add_routes(edit router)
   month_routes.add_routes(edit router, batch_size)
+  schedule.add_routes(edit router)
   router.health("/healthz", () => true)
 }
 

@@ -52,3 +52,12 @@ pub fn earned_by_month(id: Str) -> Text {
 pub fn cancel(id: Str, date: Str) -> Reply {
   seller().post("/contracts/{id}/cancel", json.object().put("date", date).finish())
 }
+
+pub fn get_schedule(month: Str) -> Reply { accountant().get("/months/{month}/schedule.csv") }
+
+// The rows of a closed month's schedule, after its header.
+pub fn schedule_rows(month: Str) -> List<Text> {
+  reply = get_schedule(month)
+  expect reply.status() == 200
+  reply.body.lines()[1..].map(row => "{row}")
+}

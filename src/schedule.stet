@@ -1,0 +1,73 @@
+// A closed month's recognition schedule, as CSV for the ledger.
+import csv
+import error
+import time { YearMonth }
+import server/exports
+import server/http { SignedIn }
+import server/sheets
+import server/verbs { Verbs }
+import ./contract { Contract }
+import ./state { database }
+
+pub fn add_routes(edit router: http.Router<Text>) {
+  router.with(exports.long, group => group.stream("GET /months/:month/schedule.csv", send_schedule))
+}
+
+data Line {
+  month: YearMonth,
+  contract: Text,
+  line: Text,
+  price_cents: Int,
+  earned_cents: Int,
+  refund_cents: Int,
+  earned_to_date_cents: Int,
+  unearned_cents: Int,
+}
+
+Line is csv.Csv
+
+// Returns none if the month's close left the contract out. A line is as of the end of its month, so
+// it mustn't show anything that was booked later.
+fn line_for(id: Str, contract: Contract, month: YearMonth) -> Line? {
+  earned = try contract.earned.get(month)
+  refund = contract.refund_in(month) else 0
+  var to_date = 0
+  for posted, amount in contract.earned {
+    if posted <= month { to_date += amount }
+  }
+
+  Line {
+    month,
+    contract: id,
+    line: contract.line,
+    price_cents: contract.sale.price,
+    earned_cents: earned,
+    refund_cents: refund,
+    earned_to_date_cents: to_date,
+    unearned_cents: contract.sale.price - to_date - refund,
+  }
+}
+
+fn send_schedule(caller: SignedIn<Text>, edit out: http.Stream, month: YearMonth) {
+  saved = database.state()
+  if error.found(saved.closes.get(month)).progress is not none {
+    fail error.conflict("the month is still closing", code: "still_closing")
+  }
+
+  var sheet = csv.Writer.for_programs(',')
+  sheet.write_header<Line>()
+  sheets.send(
+    database.upload_folder().path,
+    caller.id,
+    exports.File { name: "schedule-{month}.csv" },
+    sheet,
+    saved,
+    (state, rows) => rows.of(state.contracts.all(), (id, contract, cells) => {
+      if line_for(id, contract, month) is some(line) {
+        cells.write_record(line) catch _ { panic("a line has only plain cells") }
+      }
+    }),
+    () => true,  // Tokens are read at startup, so nobody loses access partway through.
+    edit out,
+  )
+}

@@ -1,0 +1,45 @@
+import server/scenarios
+import ./scenes { cancel, close, get_schedule, schedule_rows, sell, upload, with_server }
+
+with scenarios
+
+fn sell_washers() {
+  _ = upload("washers", "2026-01-01", [100_000, 400_000, 800_000, 1_000_000])
+  _ = sell("W-2", "washers", 2000, "2026-01-15")
+  _ = sell("W-1", "washers", 1000, "2026-01-01")
+}
+
+test "a closed month's schedule is a CSV file with a row for each contract" {
+  with_server(() => {
+    sell_washers()
+    expect get_schedule("2026-01").status() == 404
+    _ = close("2026-01")
+
+    reply = get_schedule("2026-01")
+    expect reply.header("content-type") == "text/csv; charset=utf-8"
+    expect reply.header("content-disposition").contains("schedule-2026-01.csv")
+    expect reply.body
+      == "month,contract,line,price_cents,earned_cents,refund_cents,earned_to_date_cents,unearned_cents\r\n"
+        + "2026-01,W-1,washers,1000,100,0,100,900\r\n"
+        + "2026-01,W-2,washers,2000,0,0,0,2000\r\n"
+  })
+}
+
+test "a schedule stays the same through later refits, sales and cancellations" {
+  with_server(() => {
+    sell_washers()
+    _ = close("2026-01")
+    january = schedule_rows("2026-01")
+
+    _ = upload("washers", "2026-02-01", [0, 1_000_000])
+    _ = sell("W-0", "washers", 500, "2026-01-01")
+    _ = cancel("W-1", "2026-01-20")
+    _ = close("2026-02")
+    expect schedule_rows("2026-01") == january
+    expect schedule_rows("2026-02") == [
+      "2026-02,W-0,washers,500,500,0,500,0",
+      "2026-02,W-1,washers,1000,-100,1000,0,0",
+      "2026-02,W-2,washers,2000,0,0,0,2000",
+    ]
+  })
+}
