@@ -1,0 +1,92 @@
+import tasks
+import server/scenarios { power_loss, set_disk_fault, start, wait }
+import ./scenes {
+  accountant, cancel, close, earned_by_month, expect_refusal, get_schedule, schedule_rows, sell,
+  start_close, upload, with_server,
+}
+
+with scenarios
+
+// Three contracts, which take more than one batch.
+fn load_books() {
+  _ = upload("fans", "2026-01-01", [250_000, 500_000, 1_000_000])
+  for number in 1..=3 { _ = sell("F-{number}", "fans", number * 1000, "2026-01-01") }
+  _ = cancel("F-2", "2026-01-20")
+}
+
+fn expect_january() {
+  expect close("2026-01").json_at("totals")
+    == `{"contracts":3,"earned_cents":1000,"refunded_cents":2000}`
+  expect schedule_rows("2026-01") == [
+    "2026-01,F-1,fans,1000,250,0,250,750",
+    "2026-01,F-2,fans,2000,0,2000,0,0",
+    "2026-01,F-3,fans,3000,750,0,750,2250",
+  ]
+}
+
+// This runs many times, with a crash, a power loss, a full disk or a failed sync at each write.
+test "whatever fails during a close, its rerun gives the same figures" {
+  with_server(() => {
+    load_books()
+    simulate(() => {
+      _ = start_close("2026-01")
+      wait(2s)
+    })
+
+    expect_january()
+  })
+}
+
+test "two requests to close the same month close it once" {
+  with_server(() => {
+    load_books()
+    replies = simulate(only: [], () => tasks.map_index(2, _ => start_close("2026-01")))
+    expect replies.all(reply => reply.end is :status(200 | 202))
+    expect_january()
+  })
+}
+
+test "what arrives during an interrupted close waits for the next month" {
+  with_server(() => {
+    load_books()
+    for number in 10..40 { _ = sell("E-{number}", "fans", 1000, "2026-03-01") }
+
+    // The slow disk keeps the close among the March sales, which come first.
+    set_disk_fault(:slow(200ms))
+    _ = start_close("2026-01")
+    expect sell("F-4", "fans", 4000, "2026-01-01").text_at("booked_in") == "2026-02"
+    expect cancel("F-3", "2026-01-02").text_at("cancellation.booked_in") == "2026-02"
+    expect accountant().get("/months/2026-01").body == `{"month":"2026-01","status":"closing"}`
+    expect_refusal(get_schedule("2026-01"), 409, "still_closing")
+    expect_refusal(start_close("2026-02"), 409, "still_closing")
+
+    power_loss()
+    set_disk_fault(:ok)
+    start([])
+    expect_january()
+
+    _ = close("2026-02")
+    expect schedule_rows("2026-02") == [
+      "2026-02,F-1,fans,1000,250,0,500,500",
+      "2026-02,F-3,fans,3000,-750,3000,0,0",
+      "2026-02,F-4,fans,4000,2000,0,2000,2000",
+    ]
+  })
+}
+
+test "a sale that races a close is earned in one month or the next, and only once" {
+  with_server(() => {
+    load_books()
+    (sale, _) = simulate(only: [], () => {
+      tasks.all(() => sell("F-0", "fans", 4000, "2026-01-01"), () => start_close("2026-01"))
+    })
+
+    for month in ["2026-01", "2026-02"] { _ = close(month) }
+    expect earned_by_month("F-0")
+      == if sale.text_at("booked_in") == "2026-01" {
+        `{"2026-01":1000,"2026-02":1000}`
+      } else {
+        `{"2026-02":2000}`
+      }
+  })
+}
