@@ -2,15 +2,14 @@
 import csv
 import error
 import time { YearMonth }
-import server/exports
-import server/http { SignedIn }
+import server/http { Request, Response, SignedIn }
 import server/sheets
 import server/verbs { Verbs }
 import ./contract { Contract }
 import ./state { database }
 
 pub fn add_routes(edit router: http.Router<Text>) {
-  router.with(exports.long, group => group.stream("GET /months/:month/schedule.csv", send_schedule))
+  router.read("GET /months/:month/schedule.csv", download)
 }
 
 data Line {
@@ -48,26 +47,19 @@ fn line_for(id: Str, contract: Contract, month: YearMonth) -> Line? {
   }
 }
 
-fn send_schedule(caller: SignedIn<Text>, edit out: http.Stream, month: YearMonth) {
-  saved = database.state()
-  if error.found(saved.closes.get(month)).progress is not none {
-    fail error.conflict("the month is still closing", code: "still_closing")
-  }
+fn download(_: SignedIn<Text>, request: Request, month: YearMonth) -> Response {
+  database.read(request, state => {
+    if error.found(state.closes.get(month)).progress is not none {
+      fail error.conflict("the month is still closing", code: "still_closing")
+    }
 
-  var sheet = csv.Writer.for_programs(',')
-  sheet.write_header<Line>()
-  sheets.send(
-    database.upload_folder().path,
-    caller.id,
-    exports.File { name: "schedule-{month}.csv" },
-    sheet,
-    saved,
-    (state, rows) => rows.of(state.contracts.all(), (id, contract, cells) => {
-      if line_for(id, contract, month) is some(line) {
-        cells.write_record(line) catch _ { panic("a line has only plain cells") }
-      }
-    }),
-    () => true,  // Tokens are read at startup, so nobody loses access partway through.
-    edit out,
-  )
+    var sheet = csv.Writer.for_programs(',')
+    sheet.write_header<Line>()
+    for row in state.contracts.all() {
+      line = line_for(row.key(), row.value(), month) else continue
+      sheet.write_record(line) catch _ { panic("a line has only plain cells") }
+    }
+
+    sheets.download("schedule-{month}.csv", sheet)
+  })
 }
