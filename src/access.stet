@@ -49,7 +49,9 @@ pub fn Tokens.sign_in(self, request: http.SignInRequest) -> auth.SignIn<Text> {
 }
 
 fn require_team(caller: SignedIn<Text>, team: Team) {
-  if caller.role != team.role { fail error.forbidden(code: "other_team") }
+  if caller.role != team.role {
+    fail error.forbidden("another team does that", code: "other_team")
+  }
 }
 
 pub check Actuary { pub caller: SignedIn<Text> }
