@@ -8,7 +8,7 @@
 // - A closed month's figures change, or a contract is refunded twice. `State.rules` refuses those,
 //   and it's proved that no route or job tries.
 // - An interrupted close comes back to other figures. closing.stet says why it can't, and
-//   closing.tests and shutdown.tests interrupt it in every way that they can.
+//   closing.tests and shutdown.tests try it.
 
 import cores
 import settings
