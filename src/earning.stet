@@ -29,12 +29,6 @@ pub proof fn refund_never_grows(sale: Sale, earlier: Date, later: Date) {
   require sale.sold_on <= earlier <= later
 
   claim sale.refund_on(later) <= sale.refund_on(earlier)
-
-  share_never_falls(
-    sale.curve,
-    sale.sold_on.months_until(earlier),
-    sale.sold_on.months_until(later),
-  )
 }
 
 // A later curve for the contract's product line, and the first month that's earned along it.
@@ -70,7 +64,6 @@ fn earned_along(curve: Curve, price: Cents, start: Size, earned: Cents, age: Siz
   passed = curve.share_at(start)
   if passed == million { return price }
 
-  proof share_never_falls(curve, start, age)
   earned + (price - earned) * (curve.share_at(age) - passed) / (million - passed)
 }
 
@@ -133,7 +126,6 @@ pub proof fn earnings_never_fall(sale: Sale, younger: Size, older: Size, refits:
 
   claim sale.earned_at(younger, refits) <= sale.earned_at(older, refits)
 
-  share_never_falls(sale.curve, younger, older)
   if refits.last() is some(latest) {
     earlier = refits[..refits.size - 1]
     start = sale.age_entering(latest.month)
