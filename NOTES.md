@@ -30,8 +30,8 @@ SPEC.md is silent on each of these. The program does what the answer says.
 - Dates are in UTC, and neither a sale nor a cancellation can be dated in the future.
 - A curve can be added or replaced only for a date after its line's last recorded sale, so the curve
   that was in force at a sale never changes.
-- A refit can't be dated in a month whose close has begun. A month is earned along the curve that's
-  in force on its last day.
+- A refit can't be dated in a month whose close has begun, unless its line has no sales yet.
+- A month is earned along the curve that's in force on its last day.
 - Months close in order, from that of the earliest sale, and only once they've ended.
 - A sale that's reported after its month's close has begun is booked in the first open month, where
   it catches up on all that it would have earned.
