@@ -1,17 +1,27 @@
-// Compares the server with a plain model of SPEC.md and NOTES.md, which calls none of its code.
+// Compares the server with a plain model of SPEC.md and NOTES.md, which calls none of its code, and
+// has a calendar of its own.
 import random
-import server/scenarios
-import ./scenes { cancel, close, schedule_rows, sell, upload, with_server }
+import server/scenarios { kill, power_loss, set_disk_fault, start }
+import ./scenes { accountant, cancel, close, schedule_rows, sell, start_close, upload, with_server }
 
 with scenarios
 
-// A month of 2026, and a day of it.
+// Months are counted from January of the year 0.
+fn month_number(year: Int, month: Int) -> Int { year * 12 + month - 1 }
+
+// A month, and a day of it.
 type Day = (Int, Int)
 
 fn show(day: Day) -> Text { "{show_month(day.0)}-{day.1.zero_pad(2)}" }
-fn show_month(month: Int) -> Text { "2026-{month.zero_pad(2)}" }
+fn show_month(month: Int) -> Text { "{month / 12}-{(month % 12 + 1).zero_pad(2)}" }
 
-data Fit { effective: Day, points: List<Int> }
+fn days_in(month: Int) -> Int {
+  year = month / 12
+  is_leap = year % 4 == 0 and (year % 100 != 0 or year % 400 == 0)
+  [31, if is_leap { 29 } else { 28 }, 31, 30, 31, 30, 31, 31, 30, 31, 30, 31][month % 12]
+}
+
+data Fit { line: Text, effective: Day, points: List<Int> }
 
 fn Fit.share(self, age: Int) -> Int {
   if age == 0 { 0 } else { @points[min(age, @points.size) - 1] }
@@ -35,11 +45,37 @@ fn Policy.age_on(self, day: Day) -> Int {
   age
 }
 
-data Books { fits: List<Fit> = [], policies: List<Policy> = [], open_month: Int = 1 }
+// A month's figures, as of the moment when its close began.
+data Figures { month: Int, rows: List<Text> = [], earned: Int = 0, refunded: Int = 0 }
 
-fn Books.fit_on(self, day: Day) -> Fit {
-  @fits.filter(fit => fit.effective <= day).max_by(fit => fit.effective)
-    else panic("there's a first")
+// Waits for the month's close to finish, and compares all that it reports.
+fn Figures.compare(self) {
+  reply = close(show_month(@month))
+  expect reply.int_at("totals.contracts") == @rows.size
+  expect reply.int_at("totals.earned_cents") == @earned
+  expect reply.int_at("totals.refunded_cents") == @refunded
+  expect schedule_rows(show_month(@month)) == @rows
+}
+
+data Books {
+  fits: List<Fit> = [],
+  policies: List<Policy> = [],
+  closes: List<Figures> = [],
+  interrupted_closes: Int = 0,
+}
+
+fn Books.fit_on(self, line: Str, day: Day) -> Fit? {
+  @fits.filter(fit => fit.line == line and fit.effective <= day).max_by(fit => fit.effective)
+}
+
+// The month that takes in what's reported now, and happened on `day`.
+fn Books.open_month_for(self, day: Day) -> Int {
+  if @closes.last() is some(latest) { max(day.0, latest.month + 1) } else { day.0 }
+}
+
+fn Books.next_to_close(self) -> Int {
+  first_sale = @policies.map(policy => policy.sold).min() else panic("something was sold")
+  @open_month_for(first_sale)
 }
 
 // Goes through the months one by one, and starts afresh whenever the curve has changed.
@@ -47,8 +83,9 @@ fn Books.earned(self, policy: Policy, last_month: Int) -> Int {
   var fit = copy policy.fit, total = 0, base_total = 0, base_share = 0
   for month in policy.sold.0..=last_month {
     (age_before, age) = (policy.age_on((month, 1)), policy.age_on((month + 1, 1)))
-    if @fit_on((month, 31)) != fit {
-      fit = @fit_on((month, 31))
+    in_force = @fit_on(fit.line, (month, 31)) else panic("it had one at the sale")
+    if in_force != fit {
+      fit = in_force
       base_total = total
       base_share = fit.share(age_before)
     }
@@ -66,29 +103,36 @@ fn Books.earned(self, policy: Policy, last_month: Int) -> Int {
 }
 
 fn Books.upload(edit self, fit: Fit) {
-  is_allowed =
-    fit.effective.0 >= @open_month and @policies.all(policy => policy.sold < fit.effective)
-  status = upload("fans", show(fit.effective), fit.points).status()
+  is_open = @open_month_for(fit.effective) == fit.effective.0
+  is_allowed = @policies.all(policy => {
+    policy.fit.line != fit.line or (is_open and policy.sold < fit.effective)
+  })
+
+  status = upload(fit.line, show(fit.effective), fit.points).status()
   expect if is_allowed { status is 200 | 201 } else { status == 409 }
   if is_allowed {
-    @fits.retain(other => other.effective != fit.effective)
+    @fits.retain(other => other.line != fit.line or other.effective != fit.effective)
     @fits.push(fit)
   }
 }
 
-fn Books.sell(edit self, price: Int, sold: Day) {
-  id = "F-{@policies.size.zero_pad(3)}"
-  expect sell(id, "fans", price, show(sold)).status() == 201
-  @policies.push(Policy {
-    id,
-    price,
-    sold,
-    fit: @fit_on(sold),
-    first_month: max(sold.0, @open_month),
-  })
+fn Books.sell(edit self, id: Str, line: Str, price: Int, sold: Day) {
+  reply = sell(id, line, price, show(sold))
+  fit = @fit_on(line, sold) else {
+    expect reply.status() == 422
+    return
+  }
+
+  first_month = @open_month_for(sold)
+  expect reply.status() == 201
+  expect reply.text_at("curve_effective") == show(fit.effective)
+  expect reply.text_at("booked_in") == show_month(first_month)
+  @policies.push(Policy { id, price, sold, fit, first_month })
+  @policies.sort_by(policy => policy.id[..])
 }
 
 fn Books.cancel(edit self, at: Int, day: Day) {
+  last_month = @open_month_for(day)
   edit policy = @policies[at]
   reply = cancel(policy.id, show(day))
   if policy.refund is not none {
@@ -103,14 +147,18 @@ fn Books.cancel(edit self, at: Int, day: Day) {
 
   refund = policy.price - policy.price * policy.fit.share(policy.age_on(day)) / 1_000_000
   expect reply.int_at("cancellation.refund_cents") == refund
+  expect reply.text_at("cancellation.booked_in") == show_month(last_month)
   policy.refund = refund
-  policy.last_month = max(day.0, @open_month)
+  policy.last_month = last_month
 }
 
-// Returns the schedule's rows.
-fn Books.close(edit self) -> List<Text> {
-  month = @open_month
-  var rows = List<Text>(), month_total = 0
+// The model closes a month all at once, while the server's close goes on under the steps that
+// follow.
+fn Books.begin_close(edit self) {
+  if @closes.last() is some(latest) { latest.compare() }
+
+  month = @next_to_close()
+  var figures = Figures { month }
   for at in 0..@policies.size {
     policy = copy @policies[at]
     is_last = policy.last_month == month
@@ -122,25 +170,46 @@ fn Books.close(edit self) -> List<Text> {
     refund = if is_last { policy.refund else panic("it's canceled") } else { 0 }
     total = if is_last { policy.price - refund } else { @earned(policy, month) }
     expect is_last or total >= policy.total
-    figures = [policy.price, total - policy.total, refund, total, policy.price - total - refund]
-    rows.push("{show_month(month)},{policy.id},fans,{figures.map(cents => "{cents}").join(",")}")
-    month_total += total - policy.total
+    amounts = [policy.price, total - policy.total, refund, total, policy.price - total - refund]
+    cells = amounts.map(cents => "{cents}").join(",")
+    figures.rows.push("{show_month(month)},{policy.id},{policy.fit.line},{cells}")
+    figures.earned += total - policy.total
+    figures.refunded += refund
     @policies[at].total = total
   }
 
-  expect close(show_month(month)).int_at("totals.earned_cents") == month_total
-  expect schedule_rows(show_month(month)) == rows
-  @open_month += 1
-  rows
+  expect start_close(show_month(month)).status() == 202
+  @closes.push(figures)
 }
 
-// A day near the open month, in the first half of the year.
-fn any_day(edit rng: random.Rng, open_month: Int) -> Day {
-  month = (open_month + rng.below(4) - 2).clamp(1, 6)
-  (month, [1, 15, [31, 28, 31, 30, 31, 30][month - 1]][rng.below(3)])
+fn Books.restart(edit self, cuts_power: Bool) {
+  if accountant().get("/months").contains(`"closing"`) { @interrupted_closes += 1 }
+  if cuts_power { power_loss() } else { kill() }
+  start([])
 }
 
+// Whether a later close would still have something to post.
+fn Books.is_unfinished(self) -> Bool {
+  next = @next_to_close()
+  @policies.any(policy => match policy.last_month {
+    some(last) => last >= next
+    none => policy.first_month >= next or policy.total < policy.price
+  })
+}
+
+// Their keys are next to each other, so a lookup that overshoots one finds another's curve.
+const lines: List<Str> = ["fan", "fans", "fans-2"]
+
+// A day near `month`, and usually one that some months lack.
+fn any_day(edit rng: random.Rng, month: Int) -> Day {
+  near = month + rng.below(4) - 2
+  (near, min([1, 15, 28, 29, 30, 31][rng.below(6)], days_in(near)))
+}
+
+// A few curves last over a year.
 fn any_points(edit rng: random.Rng) -> List<Int> {
+  if rng.below(8) == 0 { return List.filled_by(13, age => age * 70_001) + [1_000_000] }
+
   points = List.filled_by(
     rng.below(5),
     _ => [0, 1_000_000, rng.below(1_000_000), rng.below(1_000_000)][rng.below(4)],
@@ -148,23 +217,57 @@ fn any_points(edit rng: random.Rng) -> List<Int> {
   points.sorted() + [1_000_000]
 }
 
+fn Books.take_any_step(edit self, edit rng: random.Rng) {
+  day = any_day(edit rng, @next_to_close())
+  line = lines[rng.below(lines.size)]
+  match rng.below(10) {
+    0 => @begin_close()
+    1 | 2 | 3 => @upload(Fit { line, effective: day, points: any_points(edit rng) })
+    4 | 5 | 6 => {
+      // The letter puts it before or behind the place that a close has reached.
+      id = "{["A", "M", "Z"][rng.below(3)]}-{@policies.size}"
+      @sell(id, line, [0, 1, 9999, 10_000_000_000][rng.below(4)], day)
+    }
+    7 | 8 => @cancel(rng.below(@policies.size), day)
+    else => @restart(cuts_power: rng.below(2) == 0)
+  }
+}
+
+// Does business for six months from November of `year`, and closes months until nothing is left.
+fn run_books(seed: u64, year: Int) -> Books {
+  var rng = random.new(seed), books = Books {}
+  opening: Day = (month_number(year, 11), 1)
+  set_disk_fault(:slow(200ms))  // so that a close lasts for several steps
+  books.upload(Fit { line: "fans", effective: opening, points: any_points(edit rng) })
+  books.sell("M", "fans", 1000, opening)
+  while books.next_to_close() < opening.0 + 6 { books.take_any_step(edit rng) }
+  while books.is_unfinished() { books.begin_close() }
+
+  for figures in books.closes { figures.compare() }
+  expect books.closes.sum(figures => figures.earned + figures.refunded)
+    == books.policies.sum(policy => policy.price)
+  for policy in books.policies {
+    expect policy.total + (policy.refund else 0) == policy.price
+    expect accountant().get("/contracts/{policy.id}").int_at("earned_cents") == policy.total
+  }
+
+  books
+}
+
 test "the server agrees with a plain model, and every cent is accounted for" (seed: u64) {
   set_time_limit(120s)
-  with_server(() => {
-    var rng = random.new(seed), books = Books {}, schedules = List<List<Text>>()
-    books.upload(Fit { effective: (1, 1), points: any_points(edit rng) })
-    books.sell(1000, (1, 1))
-    while books.open_month <= 12 {
-      day = any_day(edit rng, books.open_month)
-      match if books.open_month > 6 { 0 } else { rng.below(6) } {
-        0 => schedules.push(books.close())
-        1 | 2 => books.upload(Fit { effective: day, points: any_points(edit rng) })
-        3 | 4 => books.sell([0, 1, 9999, 10_000_000_000][rng.below(4)], day)
-        else => books.cancel(rng.below(books.policies.size), day)
-      }
-    }
 
-    for policy in books.policies { expect policy.total + (policy.refund else 0) == policy.price }
-    for at, rows in schedules { expect schedule_rows(show_month(at + 1)) == rows }
+  // The February that follows has a leap day in 2024 and 2000, and dates before 1970 are negative.
+  year = [2023, 2024, 1999, 1969][Int(seed % 4)]
+  with_server(() => { _ = run_books(seed, year) })
+}
+
+test "some of the model's books have a leap day, several lines and an interrupted close" {
+  set_time_limit(120s)
+  with_server(() => {
+    books = run_books(1, 2023)
+    expect books.policies.any(policy => policy.sold == (month_number(2024, 2), 29))
+    expect lines.all(line => books.policies.any(policy => policy.fit.line == line))
+    expect books.interrupted_closes > 0
   })
 }
