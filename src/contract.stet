@@ -83,6 +83,15 @@ pub fn Contract.refund_in(self, month: YearMonth) -> Cents? {
   if canceled.booked_in == month { canceled.refund } else { none }
 }
 
+// The refund, once a close has settled it, and until then 0.
+pub fn Contract.settled_refund(self) -> Cents {
+  if @cancellation is some(canceled) and @earned.has(canceled.booked_in) {
+    canceled.refund
+  } else {
+    0
+  }
+}
+
 // Whether the close of `month` has yet to post this contract. It's in every month's schedule from
 // the one that it's booked in until it's fully earned, and for the last time when it's canceled.
 pub fn Contract.is_due(self, month: YearMonth) -> Bool {

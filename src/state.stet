@@ -174,5 +174,13 @@ pub State is saved_state.Stored {
     totals_match = contracts.total_change(before.contracts, contract => contract.total_earned())
       == closes.total_change(before.closes, close => close.earned)
     tx.guard_rule("the months' totals add up to what the contracts earned", totals_match)
+
+    refunds_match = contracts.total_change(before.contracts, contract => contract.settled_refund())
+      == closes.total_change(before.closes, close => close.refunded)
+    tx.guard_rule("the months' refunds add up to what the contracts were refunded", refunds_match)
+
+    counts_match = contracts.total_change(before.contracts, contract => contract.earned.size)
+      == closes.total_change(before.closes, close => close.contracts)
+    tx.guard_rule("the months count each contract that they post, once", counts_match)
   }
 }

@@ -93,6 +93,24 @@ test "the months' totals add up to what the contracts earned" {
   expect broken_by(:finance, state => post(edit state, "W-1", "2026-02"), busy).contains("add up")
 }
 
+// Takes February's close through W-1, which it settles, and then changes its totals.
+fn broken_by_totals(change: fn(edit Close)) -> Text {
+  february = month_of("2026-02")
+  var busy = books()
+  cancel(edit busy, "W-1", "2026-02")
+  add_close(edit busy, "2026-02")
+  broken_by(:finance, state => {
+    closing.advance(edit state, february, 1)
+    _ = state.closes.update(february, close => change(edit close))
+  }, busy)
+}
+
+test "a month's refunded total and its count follow its contracts" {
+  expect broken_by_totals(close => { expect close.refunded == 1000 and close.contracts == 1 }) == ""
+  expect broken_by_totals(close => { close.refunded = each(0, 2000) }).contains("refunds add up")
+  expect broken_by_totals(close => { close.contracts = each(0, 2) }).contains("count each contract")
+}
+
 test "a contract keeps its terms, its earnings and its refund" {
   expect broken_by(:sales, state => state.contracts.remove("W-2")).contains("keeps its terms")
 
