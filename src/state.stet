@@ -53,14 +53,53 @@ pub State is store.Tables
 
 pub const database = saved_state.Database<State>.new()
 
-// Returns the line's curve on `date`, and the date on which it took effect.
-pub fn State.curve_in_force(self, line: Str, date: Date) -> (Date, Curve)? {
-  row = try @curves.all().under(line).through((line, date)).reversed().first()
-  (row.key().1, row.value())
+// Whether `curve` took effect on `effective`, and no other of the line's did between then and
+// `date`.
+pub spec fn State.is_in_force(self, line: Text, effective: Date, curve: Curve, date: Date) -> Bool {
+  @curves.row((line, effective)) == some(curve) and effective <= date and every later: Date {
+    if effective < later <= date { @curves.row((line, later)) is none }
+  }
 }
 
-pub fn State.has_sale_since(self, line: Str, date: Date) -> Bool {
-  @contracts.all_by(it => it.sold_in_line).under(line).from((line, date)).first() is not none
+// Returns the line's curve on `date`, and the date on which it took effect.
+pub fn State.curve_in_force(self, line: Text, date: Date) -> (Date, Curve)? {
+  claim if result is some((effective, curve)) { @is_in_force(line, effective, curve, date) }
+  claim if result is none {
+    every earlier: Date {
+      if earlier <= date { @curves.row((line, earlier)) is none }
+    }
+  }
+
+  // A proof can't follow a walk that's narrowed by a date, so this steps over any later curves.
+  for row in @curves.all().under(line).reversed() {
+    if row.key().1 <= date { return (row.key().1, row.value()) }
+  }
+
+  none
+}
+
+spec fn State.sale_date(self, id: Text, line: Text) -> Date? {
+  contract = try @contracts.row(id)
+  if contract.line == line { contract.sale.sold_on } else { none }
+}
+
+fn State.last_sale(self, line: Text) -> Date? {
+  claim result is none or any id: Text { @sale_date(id, line) == result }
+  claim every id: Text {
+    if @contracts.row(id) is some(contract) and contract.line == line {
+      result is some(last) and contract.sale.sold_on <= last
+    }
+  }
+
+  latest = @contracts.all_by(it => it.sold_in_line).under(line).reversed().limit(1).values()
+  prove every contract in latest { contract.line == line }
+  latest.first().map(contract => contract.sale.sold_on)
+}
+
+pub fn State.has_sale_since(self, line: Text, date: Date) -> Bool {
+  claim result == any id: Text { @sale_date(id, line) is some(sold_on) and sold_on >= date }
+
+  @last_sale(line) is some(last) and last >= date
 }
 
 // The line's curves after the one that took effect on `effective`, up to the end of `month`.
@@ -69,18 +108,48 @@ pub fn State.refits(self, line: Str, effective: Date, month: YearMonth) -> List<
   rows.map(row => Refit { month: row.key().1.year_month(), curve: row.value() })
 }
 
-fn State.latest_close(self) -> YearMonth? { @closes.all().reversed().first().map(row => row.key()) }
+// A month is open until its close, or a later month's, has begun.
+pub spec fn State.is_open(self, month: YearMonth) -> Bool {
+  every later: YearMonth {
+    if later >= month { @closes.row(later) is none }
+  }
+}
+
+fn State.latest_close(self) -> YearMonth? {
+  claim if result is some(latest) { @closes.row(latest) is not none }
+  claim every month: YearMonth {
+    if @closes.row(month) is not none { result is some(latest) and month <= latest }
+  }
+
+  @closes.all().reversed().first().map(row => row.key())
+}
 
 fn month_after(month: YearMonth) -> YearMonth {
+  claim month.months_until(result) == 1
+
   month.plus_months(1) else panic("a month has ended before it's closed")
 }
 
-// Returns none until something has been sold.
+// The month after the latest close, or else that of the earliest sale. It's none until something
+// has been sold.
 pub fn State.next_to_close(self) -> YearMonth? {
+  claim if result is some(next) { @is_open(next) }
+  claim if any begun: YearMonth { @closes.row(begun) is not none } {
+    result is some(next) and any latest: YearMonth {
+      @closes.row(latest) is not none and latest.months_until(next) == 1
+    }
+  } else {
+    every id: Text {
+      if @contracts.row(id) is some(contract) {
+        result is some(next) and next <= contract.sale.sold_on.year_month()
+      }
+    }
+  }
+
   if @latest_close() is some(latest) { return month_after(latest) }
 
-  first_sold = try @contracts.all_by(it => it.sold_on).first()
-  first_sold.value().sale.sold_on.year_month()
+  earliest = @contracts.all_by(it => it.sold_on).limit(1).values()
+  earliest.first().map(contract => contract.sale.sold_on.year_month())
 }
 
 pub fn State.month_in_progress(self) -> YearMonth? {
@@ -88,18 +157,45 @@ pub fn State.month_in_progress(self) -> YearMonth? {
   if @closes.get(latest)?.progress is not none { latest } else { none }
 }
 
+// Whether `month` is the first that's open, counting from that of `date`.
+pub spec fn State.is_first_open(self, month: YearMonth, date: Date) -> Bool {
+  month >= date.year_month() and @is_open(month) and every earlier: YearMonth {
+    if date.year_month() <= earlier < month { not @is_open(earlier) }
+  }
+}
+
 // The month whose close takes in something that happened on `date`, and is being recorded now.
 // That's its own month, unless that close has already begun.
 pub fn State.booking_month(self, date: Date) -> YearMonth {
+  claim @is_first_open(result, date)
+
   month = date.year_month()
   if @latest_close() is some(latest) and month <= latest { month_after(latest) } else { month }
 }
 
 // Whether a curve that took effect on `date` would reach into a close that has begun. A line that
 // has no sales is in no close, so its history can be loaded at any time.
-pub fn State.has_close_since(self, line: Str, date: Date) -> Bool {
-  @booking_month(date) != date.year_month()
-    and @contracts.all_by(it => it.sold_in_line).under(line).first() is not none
+pub fn State.has_close_since(self, line: Text, date: Date) -> Bool {
+  claim result
+    == (not @is_open(date.year_month()) and any id: Text { @sale_date(id, line) is not none })
+
+  @booking_month(date) != date.year_month() and @last_sale(line) is not none
+}
+
+// The rules check a sale's curve and a booking by these two, and not by the lookups that the routes
+// use, so that one slip can't pass both.
+fn State.gives_curve_of(self, contract: Contract) -> Bool {
+  (effective, sold_on) = (contract.curve_effective, contract.sale.sold_on)
+  keys = @curves.all().under(contract.line).keys()
+  @curves.get((contract.line, effective)) == some(contract.sale.curve)
+    and effective <= sold_on
+    and keys.all(((_, other)) => other <= effective or other > sold_on)
+}
+
+fn State.allows_booking(self, date: Date, month: YearMonth) -> Bool {
+  follows_a_close = month.plus_months(-1) is some(previous) and @closes.has(previous)
+  @closes.all().from(month).first() is none
+    and (month == date.year_month() or (month > date.year_month() and follows_a_close))
 }
 
 fn State.is_closing(self, month: YearMonth) -> Bool { @closes.get(month)?.progress is not none }
@@ -143,24 +239,36 @@ pub State is saved_state.Stored {
 
     tx.guard_rule("a curve changes only after its line's sales and closes", going_forward)
 
-    sold_properly = contracts.all_changes(before.contracts, (_, was, now) => {
-      if was is not none { return true }
-      new = now else return true
-      tx.role == Team.sales.role
-        and after.curve_in_force(new.line, new.sale.sold_on)
-          == some((new.curve_effective, new.sale.curve))
-        and new.booked_in == before.booking_month(new.sale.sold_on)
+    by_sales = contracts.all_changes(before.contracts, (_, was, now) => {
+      tx.role == Team.sales.role or (was is not none and was?.cancellation == now?.cancellation)
     })
 
-    tx.guard_rule("sales add a contract, with the curve in force, in an open month", sold_properly)
+    tx.guard_rule("only sales add or cancel a contract", by_sales)
 
-    canceled_properly = contracts.all_changes(before.contracts, (_, was, now) => {
+    has_curve = contracts.all_changes(before.contracts, (_, was, now) => {
+      was is not none or (now is some(new) and after.gives_curve_of(new))
+    })
+
+    kept_curve = tx.keeps_rule("a sale has the curve in force on its date", has_curve)
+    proved require kept_curve
+
+    sale_booked = contracts.all_changes(before.contracts, (_, was, now) => {
+      was is not none
+        or (now is some(new) and before.allows_booking(new.sale.sold_on, new.booked_in))
+    })
+
+    kept_sale_booked = tx.keeps_rule("a sale is booked in the first open month", sale_booked)
+    proved require kept_sale_booked
+
+    cancellation_booked = contracts.all_changes(before.contracts, (_, was, now) => {
       if was?.cancellation is not none { return true }
       canceled = now?.cancellation else return true
-      tx.role == Team.sales.role and canceled.booked_in == before.booking_month(canceled.date)
+      before.allows_booking(canceled.date, canceled.booked_in)
     })
 
-    tx.guard_rule("sales cancel a contract, in an open month", canceled_properly)
+    kept_cancellation_booked =
+      tx.keeps_rule("a cancellation is booked in the first open month", cancellation_booked)
+    proved require kept_cancellation_booked
 
     begun_properly = closes.all_changes(before.closes, (month, was, _) => {
       was is not none

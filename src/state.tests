@@ -49,21 +49,43 @@ test "only an actuary changes a curve, and only going forward" {
     .contains("only after")
 }
 
-test "sales add a contract, with the curve in force, in an open month" {
-  expect broken_by(:sales, state => state.contracts.put("W-3", washer("2026-02"))) == ""
-
-  (team, contract) = each(
-    (Team.finance, washer("2026-02")),
-    (Team.sales, washer("2026-01")),
-    (Team.sales, washer("2026-02", points: [1_000_000])),
-  )
-  expect broken_by(team, state => state.contracts.put("W-3", contract)).contains("sales add")
+fn add_sale(edit state: State, contract: Contract = washer("2026-02")) {
+  state.contracts.put("W-3", contract)
 }
 
-test "sales cancel a contract, in an open month" {
+test "only sales add or cancel a contract" {
+  expect broken_by(:sales, state => add_sale(edit state)) == ""
   expect broken_by(:sales, state => cancel(edit state, "W-1", "2026-02")) == ""
-  expect broken_by(:sales, state => cancel(edit state, "W-1", "2026-01")).contains("sales cancel")
-  expect broken_by(:finance, state => cancel(edit state, "W-1", "2026-02")).contains("sales cancel")
+
+  team = each(Team.finance, Team.actuaries)
+  expect broken_by(team, state => add_sale(edit state)).contains("only sales")
+  expect broken_by(team, state => cancel(edit state, "W-1", "2026-02")).contains("only sales")
+}
+
+test "a sale has the curve in force on its date" {
+  other_points = washer("2026-02", points: [1_000_000])
+  expect broken_by(:sales, state => add_sale(edit state, other_points)).contains("curve in force")
+
+  // The sale is on 2026-01-01, so only a refit after that leaves its curve in force.
+  var refitted = books()
+  refit(edit refitted, "2026-01-02")
+  expect broken_by(:sales, state => add_sale(edit state), refitted) == ""
+
+  sale = Sale { price: 1000, sold_on: date("2026-01-01"), curve: curve_of([1_000_000]) }
+  too_new = Contract("washers", sale, date("2026-01-02"), month_of("2026-02"))
+  expect broken_by(:sales, state => add_sale(edit state, too_new), refitted)
+    .contains("curve in force")
+
+  refit(edit refitted, "2026-01-01")
+  expect broken_by(:sales, state => add_sale(edit state), refitted).contains("curve in force")
+}
+
+test "a sale or a cancellation is booked in the first open month" {
+  month = each("2025-12", "2026-01", "2026-03")
+  expect broken_by(:sales, state => add_sale(edit state, washer(month)))
+    .contains("a sale is booked")
+  expect broken_by(:sales, state => cancel(edit state, "W-1", month))
+    .contains("a cancellation is booked")
 }
 
 fn add_close(edit state: State, month: Str) {
