@@ -35,7 +35,7 @@ pub proof fn refund_never_grows(sale: Sale, earlier: Date, later: Date) {
 pub data Refit { month: YearMonth, curve: Curve }
 
 // The contract's age in whole months as `month` begins.
-fn Sale.age_entering(self, month: YearMonth) -> Size {
+pub fn Sale.age_entering(self, month: YearMonth) -> Size {
   claim result == max(@sold_on.months_until(month.first_day()), 0)
 
   months = @sold_on.year_month().months_until(month)
@@ -43,7 +43,7 @@ fn Sale.age_entering(self, month: YearMonth) -> Size {
 }
 
 // Its age once the last day of `month` is over.
-fn Sale.age_leaving(self, month: YearMonth) -> Size {
+pub fn Sale.age_leaving(self, month: YearMonth) -> Size {
   claim if month.first_day().plus_months(1) is some(next) {
     result == max(@sold_on.months_until(next), 0)
   }
@@ -68,7 +68,7 @@ fn earned_along(curve: Curve, price: Cents, start: Size, earned: Cents, age: Siz
 }
 
 // The definition of earning: a refit starts from whatever the curves before it had earned.
-spec fn Sale.earned_at(self, age: Size, refits: [Refit]) -> Int {
+pub spec fn Sale.earned_at(self, age: Size, refits: [Refit]) -> Int {
   claim 0 <= result <= @price
 
   latest = refits.last() else return @price * @curve.share_at(age) / million

@@ -6,6 +6,7 @@ import ./access { Team }
 import ./contract { Contract }
 import ./curve { Curve }
 import ./earning { Refit }
+import ./proofs/refits { CurveRow, are_the_refit_rows, is_in_order, is_refit, refits_among }
 
 // A contract's id, or a product line's name. It goes in paths and in the ledger's CSV, so it can't
 // hold anything that a spreadsheet would run as a formula.
@@ -103,9 +104,48 @@ pub fn State.has_sale_since(self, line: Text, date: Date) -> Bool {
 }
 
 // The line's curves after the one that took effect on `effective`, up to the end of `month`.
-pub fn State.refits(self, line: Str, effective: Date, month: YearMonth) -> List<Refit> {
-  rows = @curves.all().after((line, effective)).through((line, month.last_day()))
-  rows.map(row => Refit { month: row.key().1.year_month(), curve: row.value() })
+pub fn State.refits(self, line: Text, effective: Date, month: YearMonth) -> List<Refit> {
+  claim identical(result, refits_among(@curves.entries(), line, effective, month))
+
+  var rows = List<CurveRow>()
+  for row in @curves.all().under(line).reversed() {
+    invariant every (key, curve) in rows {
+      identical(@curves.row(key), some(curve))
+        and is_refit((key, curve), line, effective, month)
+        and not _rest.rows_left().has(key)
+    }
+
+    invariant every j in 0..rows.size {
+      every i in 0..j { rows[j].0 < rows[i].0 }
+    }
+
+    invariant every key: (Text, Date) {
+      if _rest.rows_left().has(key) {
+        every (done, _) in rows { key < done }
+      }
+    }
+
+    invariant every key: (Text, Date) {
+      if @curves.row(key) is some(curve) and is_refit((key, curve), line, effective, month) {
+        _rest.rows_left().has(key) or rows.has((key, curve))
+      }
+    }
+
+    key = row.key()
+    if key.1 <= effective { break }
+    if key.1.year_month() <= month { rows.push((key, row.value())) }
+  }
+
+  prove every row in @curves.entries() {
+    if is_refit(row, line, effective, month) { rows.has(row) }
+  }
+
+  prove every row in rows { @curves.entries().has(row) }
+  rows.reverse()
+  prove is_in_order(rows)
+  prove is_in_order(@curves.entries())
+  proof are_the_refit_rows(rows, @curves.entries(), line, effective, month)
+  rows.map((((_, date), curve)) => Refit { month: date.year_month(), curve })
 }
 
 // A month is open until its close, or a later month's, has begun.
