@@ -110,6 +110,7 @@ pub fn Contract.post(edit self, month: YearMonth, refits: [Refit]) -> Amount {
   require not @earned.has(month)
 
   claim @earned.get(month) == some(result)
+  claim result == @total_earned() - (old self).total_earned()
   claim every other: YearMonth {
     other == month or @earned.get(other) == (old @earned).get(other)
   }
