@@ -6,6 +6,7 @@
 // be dated in one.
 import error
 import time { YearMonth }
+import ./proofs/books { has_totals, stored_totals, totals_add_up }
 import ./state { Close, Progress, State }
 
 // Begins the close of `month`, unless it has already begun.
@@ -30,6 +31,8 @@ pub fn begin(edit state: State, month: YearMonth, now: Moment) {
 
 // Takes the close of `month` through its next `batch_size` contracts.
 pub fn advance(edit state: State, month: YearMonth, batch_size: Size) {
+  claim if totals_add_up(old state) { totals_add_up(state) }
+
   var close = state.closes.get(month) else panic("a close that's due is there")
   progress = close.progress else panic("a close that's due is in progress")
   ids = state.contracts.all().after(progress.last_id).limit(batch_size).keys()
@@ -40,6 +43,13 @@ pub fn advance(edit state: State, month: YearMonth, batch_size: Size) {
       if state.contracts.row(key) is some(later) {
         (old state).contracts.row(key) is some(earlier)
           and every posted, _ in later.earned { posted == month or earlier.earned.has(posted) }
+      }
+    }
+
+    invariant if totals_add_up(old state) { has_totals(state, month, close) }
+    invariant if totals_add_up(old state) {
+      every other: YearMonth {
+        other == month or has_totals(state, other, stored_totals(state, other))
       }
     }
 

@@ -6,6 +6,7 @@ import ./access { Team }
 import ./contract { Contract }
 import ./curve { Curve }
 import ./earning { Refit }
+import ./proofs/books { has_curves_in_force, totals_add_up }
 import ./proofs/refits { CurveRow, are_the_refit_rows, is_in_order, is_refit, refits_among }
 
 // A contract's id, or a product line's name. It goes in paths and in the ledger's CSV, so it can't
@@ -330,5 +331,11 @@ pub State is saved_state.Stored {
     counts_match = contracts.total_change(before.contracts, contract => contract.earned.size)
       == closes.total_change(before.closes, close => close.contracts)
     tx.guard_rule("the months count each contract that they post, once", counts_match)
+
+    // These are about all of the rows, so they're proved for every route and job, and never run.
+    if not tx.skips_proof {
+      proved require if has_curves_in_force(before) { has_curves_in_force(after) }
+      proved require if totals_add_up(before) { totals_add_up(after) }
+    }
   }
 }
