@@ -7,10 +7,14 @@
 import error
 import time { YearMonth }
 import ./proofs/books { has_totals, stored_totals, totals_add_up }
+import ./proofs/figures { is_up_to_date, posting_is_right, skipping_is_right }
+import ./proofs/progress { Place, beginning_keeps_figures, has_right_figures, is_right, place_in }
 import ./state { Close, Progress, State }
 
 // Begins the close of `month`, unless it has already begun.
 pub fn begin(edit state: State, month: YearMonth, now: Moment) {
+  claim if has_right_figures(old state) { has_right_figures(state) }
+
   if state.closes.has(month) { return }
 
   if month >= time.date(now).year_month() {
@@ -27,17 +31,45 @@ pub fn begin(edit state: State, month: YearMonth, now: Moment) {
   }
 
   state.closes.insert(month, Close { progress: Progress { last_id: "", resume_at: now } })
+  proof beginning_keeps_figures(old state, state, month)
 }
 
+// An empty batch is how a close knows that it's done, so a size of 0 would leave every contract
+// out.
+pub type BatchSize = Size where it >= 1
+
 // Takes the close of `month` through its next `batch_size` contracts.
-pub fn advance(edit state: State, month: YearMonth, batch_size: Size) {
+pub fn advance(edit state: State, month: YearMonth, batch_size: BatchSize) {
+  claim if has_right_figures(old state) { has_right_figures(state) }
   claim if totals_add_up(old state) { totals_add_up(state) }
 
   var close = state.closes.get(month) else panic("a close that's due is there")
   progress = close.progress else panic("a close that's due is in progress")
   ids = state.contracts.all().after(progress.last_id).limit(batch_size).keys()
 
-  for id in ids {
+  spec curves = state.curves.entries()
+  spec was_right = has_right_figures(state)
+  spec from = Place { month, last_id: progress.last_id }
+  spec closed = Place { month, last_id: none }
+  prove if was_right { identical(place_in(state), some(from)) }
+  prove every j in 0..ids.size {
+    every i in 0..j { ids[i] < ids[j] }
+  }
+
+  prove every id in ids { id > progress.last_id }
+  prove every key: Text {
+    if state.contracts.row(key) is not none and key > progress.last_id {
+      ids.has(key) or (ids.last() is some(last_id) and last_id < key)
+    }
+  }
+
+  for done, id in ids {
+    invariant every key: Text {
+      if was_right and state.contracts.row(key) is some(contract) {
+        is_right(key, contract, curves, if ids[..done].has(key) { closed } else { from })
+      }
+    }
+
     // No other month is posted.
     invariant every key: Text {
       if state.contracts.row(key) is some(later) {
@@ -54,12 +86,28 @@ pub fn advance(edit state: State, month: YearMonth, batch_size: Size) {
     }
 
     var contract = state.contracts.get(id) else panic("the walk just found it")
-    if not contract.is_due(month) { continue }
+    spec unposted = contract
+    prove not ids[..done].has(id)
+    prove if was_right { is_right(id, contract, curves, from) }
+    prove if was_right { is_up_to_date(contract, curves, month, false) }
+    if not contract.is_due(month) {
+      proof {
+        if was_right { skipping_is_right(contract, curves, month) }
+      }
+
+      prove if was_right { is_right(id, contract, curves, closed) }
+      continue
+    }
 
     close.earned += contract.post(
       month,
       state.refits(contract.line, contract.curve_effective, month),
     )
+    proof {
+      if was_right { posting_is_right(unposted, contract, curves, month) }
+    }
+
+    prove if was_right { is_right(id, contract, curves, closed) }
     close.refunded += contract.refund_in(month) else 0
     close.contracts += 1
     state.contracts.put(id, contract)
@@ -68,4 +116,17 @@ pub fn advance(edit state: State, month: YearMonth, batch_size: Size) {
   close.progress =
     ids.last().map(last_id => Progress { last_id, resume_at: progress.resume_at + 1ms })
   state.closes.put(month, close)
+  spec to = Place { month, last_id: ids.last() }
+  prove if was_right { identical(place_in(state), some(to)) }
+  prove every key: Text {
+    if state.contracts.row(key) is not none {
+      to.has_reached(key) == (from.has_reached(key) or ids.has(key))
+    }
+  }
+
+  prove every key: Text {
+    if was_right and state.contracts.row(key) is some(contract) {
+      is_right(key, contract, curves, to)
+    }
+  }
 }

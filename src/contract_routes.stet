@@ -8,7 +8,8 @@ import ./access { Seller }
 import ./contract { Amount, CancelError, Contract }
 import ./earning { Cents, Sale }
 import ./paging { Paging }
-import ./state { Code, database }
+import ./proofs/progress { cancellation_keeps_figures, has_right_figures, sale_keeps_figures }
+import ./state { Code, State, database }
 
 pub fn add_routes(edit router: http.Router<Text>) {
   router.write("POST /contracts", post_contract)
@@ -62,15 +63,23 @@ data NewContract is Json { id: Code, line: Code, price_cents: Cents, sold_on: Da
 fn post_contract(by: Seller, request: Request, new: NewContract) -> Response {
   database.write(request, by.caller, (state, tx) => {
     refuse_future(new.sold_on, tx.now)
-    if state.contracts.has(new.id) { fail error.conflict("that id is in use", code: "id_taken") }
-    (effective, curve) = state.curve_in_force(new.line, new.sold_on)
-      else fail error.new(422, "the line had no curve on that date", code: "no_curve")
-
-    sale = Sale { price: new.price_cents, sold_on: new.sold_on, curve }
-    contract = Contract(new.line, sale, effective, state.booking_month(new.sold_on))
-    state.contracts.insert(new.id, contract)
-    Created(reply_for(new.id, contract)).respond()
+    Created(reply_for(new.id, record_sale(edit state, new))).respond()
   })
+}
+
+fn record_sale(edit state: State, new: NewContract) -> Contract {
+  claim if succeeds { (old state).is_first_open(result.booked_in, new.sold_on) }
+  claim if has_right_figures(old state) { has_right_figures(state) }
+
+  if state.contracts.has(new.id) { fail error.conflict("that id is in use", code: "id_taken") }
+  (effective, curve) = state.curve_in_force(new.line, new.sold_on)
+    else fail error.new(422, "the line had no curve on that date", code: "no_curve")
+
+  sale = Sale { price: new.price_cents, sold_on: new.sold_on, curve }
+  contract = Contract(new.line, sale, effective, state.booking_month(new.sold_on))
+  state.contracts.insert(new.id, contract)
+  proof sale_keeps_figures(old state, state, new.id, contract)
+  contract
 }
 
 data ContractsReply is Json { contracts: List<ContractReply>, next: Text? }
@@ -108,13 +117,25 @@ data Cancel is Json { date: Date }
 
 fn cancel_contract(by: Seller, request: Request, id: Code, body: Cancel) -> Response {
   database.write(request, by.caller, (state, tx) => {
-    var contract = error.found(state.contracts.get(id))
-    refuse_future(body.date, tx.now)
-    contract.cancel(body.date, state.booking_month(body.date)) catch reason {
-      fail refusal_for(reason)
-    }
-
-    state.contracts.put(id, contract)
+    contract = record_cancellation(edit state, id, body.date, tx.now)
     http.json_of(200, reply_for(id, contract))
   })
+}
+
+fn record_cancellation(edit state: State, id: Code, date: Date, now: Moment) -> Contract {
+  claim if succeeds {
+    result.cancellation is some(canceled)
+      and canceled.date == date
+      and (old state).is_first_open(canceled.booked_in, date)
+  }
+
+  claim if has_right_figures(old state) { has_right_figures(state) }
+
+  var contract = error.found(state.contracts.get(id))
+  spec uncanceled = contract
+  refuse_future(date, now)
+  contract.cancel(date, state.booking_month(date)) catch reason { fail refusal_for(reason) }
+  state.contracts.put(id, contract)
+  proof cancellation_keeps_figures(old state, state, id, uncanceled, contract)
+  contract
 }

@@ -7,7 +7,8 @@ import server/verbs { Verbs }
 import ./access { Actuary }
 import ./curve { Curve, Ppm }
 import ./paging { Paging }
-import ./state { Code, database }
+import ./proofs/progress { curve_keeps_figures, has_right_figures }
+import ./state { Code, State, database }
 
 pub fn add_routes(edit router: http.Router<Text>) {
   router.write("PUT /lines/:line/curves/:effective", put_curve)
@@ -28,21 +29,28 @@ fn put_curve(by: Actuary, request: Request, line: Code, effective: Date, body: U
   )
 
   database.write(request, by.caller, (state, _) => {
-    if state.has_sale_since(line, effective) {
-      fail error.conflict(
-        "a curve has to take effect after the line's last sale",
-        code: "already_sold",
-      )
-    }
-
-    if state.has_close_since(line, effective) {
-      fail error.conflict("a refit has to take effect in an open month", code: "month_closed")
-    }
-
     status: u16 = if state.curves.has((line, effective)) { 200 } else { 201 }
-    state.curves.put((line, effective), curve)
+    record_curve(edit state, line, effective, curve)
     http.json_of(status, CurveReply { line, effective, cumulative_ppm: curve.points })
   })
+}
+
+fn record_curve(edit state: State, line: Code, effective: Date, curve: Curve) {
+  claim if has_right_figures(old state) { has_right_figures(state) }
+
+  if state.has_sale_since(line, effective) {
+    fail error.conflict(
+      "a curve has to take effect after the line's last sale",
+      code: "already_sold",
+    )
+  }
+
+  if state.has_close_since(line, effective) {
+    fail error.conflict("a refit has to take effect in an open month", code: "month_closed")
+  }
+
+  state.curves.put((line, effective), curve)
+  proof curve_keeps_figures(old state, state, line, effective)
 }
 
 data CurvesReply is Json { curves: List<CurveReply>, next: Text? }

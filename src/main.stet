@@ -17,13 +17,14 @@ import server/config
 import server/http
 import server/saved_state
 import ./access
+import ./closing { BatchSize }
 import ./contract_routes
 import ./curve_routes
 import ./month_routes
 import ./schedule
 import ./state { database }
 
-fn add_routes(edit router: http.Router<Text>, batch_size: Size) {
+fn add_routes(edit router: http.Router<Text>, batch_size: BatchSize) {
   curve_routes.add_routes(edit router)
   contract_routes.add_routes(edit router)
   month_routes.add_routes(edit router, batch_size)

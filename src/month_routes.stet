@@ -10,7 +10,7 @@ import ./closing
 import ./paging { Paging }
 import ./state { Close, database }
 
-pub fn add_routes(edit router: http.Router<Text>, batch_size: Size) {
+pub fn add_routes(edit router: http.Router<Text>, batch_size: closing.BatchSize) {
   router.write("POST /months/:month/close", close_month)
   router.read("GET /months", list_months)
   router.read("GET /months/:month", get_month)

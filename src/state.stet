@@ -7,6 +7,7 @@ import ./contract { Contract }
 import ./curve { Curve }
 import ./earning { Refit }
 import ./proofs/books { has_curves_in_force, totals_add_up }
+import ./proofs/progress { has_right_figures }
 import ./proofs/refits { CurveRow, are_the_refit_rows, is_in_order, is_refit, refits_among }
 
 // A contract's id, or a product line's name. It goes in paths and in the ledger's CSV, so it can't
@@ -234,9 +235,16 @@ fn State.gives_curve_of(self, contract: Contract) -> Bool {
 }
 
 fn State.allows_booking(self, date: Date, month: YearMonth) -> Bool {
+  claim result == @is_first_open(month, date)
+
   follows_a_close = month.plus_months(-1) is some(previous) and @closes.has(previous)
-  @closes.all().from(month).first() is none
-    and (month == date.year_month() or (month > date.year_month() and follows_a_close))
+  is_open = @closes.all().from(month).first() is none
+  prove is_open == @is_open(month)
+  prove if is_open and month.plus_months(-1) is some(previous) {
+    follows_a_close == not @is_open(previous)
+  }
+
+  is_open and (month == date.year_month() or (month > date.year_month() and follows_a_close))
 }
 
 fn State.is_closing(self, month: YearMonth) -> Bool { @closes.get(month)?.progress is not none }
@@ -336,6 +344,7 @@ pub State is saved_state.Stored {
     if not tx.skips_proof {
       proved require if has_curves_in_force(before) { has_curves_in_force(after) }
       proved require if totals_add_up(before) { totals_add_up(after) }
+      proved require if has_right_figures(before) { has_right_figures(after) }
     }
   }
 }

@@ -1,0 +1,238 @@
+// However far the closes have got, every contract has just the figures that it has to have.
+import time { Date, YearMonth }
+import ../contract { Contract }
+import ../state { State }
+import ./figures {
+  Terms, is_up_to_date, later_cancellation_waits, later_curve_waits, next_month_is_ready, terms_of,
+  unposted_is_up_to_date,
+}
+import ./refits {
+  CurveRow, are_the_refit_rows, is_in_order, is_refit, refit_rows, refit_rows_are_in_order,
+  refits_among,
+}
+
+// The latest close, and the last contract that it has reached, which is none once it has finished.
+pub spec data Place { month: YearMonth, last_id: Text? }
+
+pub spec fn Place.has_reached(self, id: Text) -> Bool {
+  if @last_id is some(last_id) { id <= last_id } else { true }
+}
+
+// This is none before the first close.
+pub spec fn place_in(state: State) -> Place? {
+  opaque
+
+  claim if result is some(place) {
+    state.closes.row(place.month) is some(close) and place.last_id == close.progress?.last_id
+  }
+
+  claim every month: YearMonth {
+    if state.closes.row(month) is not none { result is some(place) and month <= place.month }
+  }
+
+  (month, close) = try state.closes.entries().last()
+  Place { month, last_id: close.progress?.last_id }
+}
+
+// A contract is booked in the month of its sale, or else no later than the first that's open.
+pub spec fn is_booked_in_time(contract: Contract, place: Place?) -> Bool {
+  sold_in = contract.sale.sold_on.year_month()
+  contract.booked_in == sold_in
+    or (contract.booked_in > sold_in
+      and place is some(at)
+      and at.month.months_until(contract.booked_in) <= 1)
+}
+
+pub spec fn is_right(id: Text, contract: Contract, curves: [CurveRow], place: Place?) -> Bool {
+  opaque
+
+  // A close begins after the id "", so it would pass that one by.
+  id != ""
+    and is_booked_in_time(contract, place)
+    and terms_of(contract).is_in_order()
+    and match place {
+      some(at) => is_up_to_date(contract, curves, at.month, at.has_reached(id))
+      none => contract.earned.is_empty()
+    }
+}
+
+pub spec fn closes_one_at_a_time(state: State) -> Bool {
+  every month: YearMonth {
+    if state.closes.row(month)?.progress is not none { place_in(state)?.month == month }
+  }
+}
+
+pub spec fn has_right_figures(state: State) -> Bool {
+  opaque
+  closes_one_at_a_time(state) and every id: Text {
+    if state.contracts.row(id) is some(contract) {
+      is_right(id, contract, state.curves.entries(), place_in(state))
+    }
+  }
+}
+
+pub proof fn new_books_have_right_figures() { claim has_right_figures(State {}) }
+
+pub proof fn sale_keeps_figures(before: State, after: State, id: Text, contract: Contract) {
+  require identical(after, State { ..before, contracts: after.contracts })
+  require after.contracts.differs_only_at(before.contracts, id),
+    identical(after.contracts.row(id), some(contract))
+  require id != "", contract.earned.is_empty(), contract.cancellation is none
+  require before.is_first_open(contract.booked_in, contract.sale.sold_on)
+
+  claim if has_right_figures(before) { has_right_figures(after) }
+
+  prove identical(place_in(after), place_in(before))
+
+  first_open_month(before, contract.booked_in, contract.sale.sold_on)
+  if place_in(before) is some(at) {
+    unposted_is_up_to_date(contract, before.curves.entries(), at.month, at.has_reached(id))
+  }
+
+  prove is_right(id, contract, before.curves.entries(), place_in(before))
+}
+
+proof fn first_open_month(state: State, month: YearMonth, date: Date) {
+  require state.is_first_open(month, date)
+
+  claim if place_in(state) is some(at) { month > at.month }
+  claim month == date.year_month()
+    or (place_in(state) is some(at) and at.month.months_until(month) == 1)
+
+  if month != date.year_month() and month.plus_months(-1) is some(previous) {
+    prove not state.is_open(previous)
+  }
+}
+
+pub proof fn cancellation_keeps_figures(
+  before: State,
+  after: State,
+  id: Text,
+  was: Contract,
+  now: Contract,
+) {
+  require identical(after, State { ..before, contracts: after.contracts })
+  require after.contracts.differs_only_at(before.contracts, id)
+  require identical(before.contracts.row(id), some(was)),
+    identical(after.contracts.row(id), some(now))
+  require was.cancellation is none
+  require identical(terms_of(now), Terms { ..terms_of(was), cancellation: now.cancellation }),
+    identical(now.earned, was.earned)
+  require now.cancellation is some(canceled)
+    and before.is_first_open(canceled.booked_in, canceled.date)
+
+  claim if has_right_figures(before) { has_right_figures(after) }
+
+  if has_right_figures(before) and now.cancellation is some(canceled) {
+    prove identical(place_in(after), place_in(before))
+    prove is_right(id, was, before.curves.entries(), place_in(before))
+    first_open_month(before, canceled.booked_in, canceled.date)
+    prove canceled.booked_in >= now.booked_in
+    if place_in(before) is some(at) {
+      later_cancellation_waits(was, now, before.curves.entries(), at.month, at.has_reached(id))
+    }
+
+    prove is_right(id, now, before.curves.entries(), place_in(before))
+  }
+}
+
+// A curve that isn't one of these refits leaves them as they were.
+pub proof fn refits_stay(
+  before: State,
+  after: State,
+  key: (Text, Date),
+  line: Text,
+  effective: Date,
+  month: YearMonth,
+) {
+  require after.curves.differs_only_at(before.curves, key)
+  require key.0 != line or key.1.year_month() > month
+
+  claim identical(
+    refits_among(after.curves.entries(), line, effective, month),
+    refits_among(before.curves.entries(), line, effective, month),
+  )
+
+  (was, now) = (before.curves.entries(), after.curves.entries())
+  prove is_in_order(was)
+  prove is_in_order(now)
+  refit_rows_are_in_order(now, line, effective, month)
+  filter_is(now, row => is_refit(row, line, effective, month))
+  prove every row in now {
+    if is_refit(row, line, effective, month) { was.has(row) }
+  }
+
+  prove every row in was {
+    if is_refit(row, line, effective, month) { now.has(row) }
+  }
+
+  are_the_refit_rows(refit_rows(now, line, effective, month), was, line, effective, month)
+}
+
+pub proof fn curve_keeps_figures(before: State, after: State, line: Text, effective: Date) {
+  require identical(after, State { ..before, curves: after.curves })
+  require after.curves.differs_only_at(before.curves, (line, effective))
+  require before.is_open(effective.year_month())
+    or every id: Text { before.contracts.row(id)?.line != line }
+
+  claim if has_right_figures(before) { has_right_figures(after) }
+
+  prove identical(place_in(after), place_in(before))
+
+  (was, now) = (before.curves.entries(), after.curves.entries())
+  prove every id: Text {
+    if before.contracts.row(id) is some(contract)
+        and is_right(id, contract, was, place_in(before)) {
+      is_right(id, contract, now, place_in(before))
+    }
+  } by {
+    if before.contracts.row(id) is some(contract) and place_in(before) is some(at) {
+      prove every month: YearMonth {
+        if month <= at.month {
+          identical(terms_of(contract).refits(now, month), terms_of(contract).refits(was, month))
+        }
+      } by {
+        refits_stay(
+          before,
+          after,
+          (line, effective),
+          contract.line,
+          contract.curve_effective,
+          month,
+        )
+      }
+
+      later_curve_waits(contract, was, now, at.month, at.has_reached(id))
+    }
+  }
+}
+
+pub proof fn beginning_keeps_figures(before: State, after: State, month: YearMonth) {
+  require identical(after, State { ..before, closes: after.closes })
+  require after.closes.differs_only_at(before.closes, month),
+    after.closes.row(month)?.progress?.last_id == some("")
+  require match place_in(before) {
+    some(at) => at.last_id is none and at.month.months_until(month) == 1
+    none => every id: Text {
+      if before.contracts.row(id) is some(contract) { month <= contract.sale.sold_on.year_month() }
+    }
+  }
+
+  claim if has_right_figures(before) { has_right_figures(after) }
+
+  curves = before.curves.entries()
+  prove identical(place_in(after), some(Place { month, last_id: "" }))
+  prove every id: Text {
+    if before.contracts.row(id) is some(contract)
+        and is_right(id, contract, curves, place_in(before)) {
+      is_right(id, contract, curves, place_in(after))
+    }
+  } by {
+    if before.contracts.row(id) is some(contract) {
+      match place_in(before) {
+        some(at) => next_month_is_ready(contract, curves, at.month, month)
+        none => unposted_is_up_to_date(contract, curves, month, false)
+      }
+    }
+  }
+}
