@@ -134,3 +134,14 @@ pub proof fn earnings_never_fall(sale: Sale, younger: Size, older: Size, refits:
     share_never_falls(latest.curve, younger, older)
   }
 }
+
+// No refit or rounding leaves a cent unearned once the curves have run out.
+pub proof fn all_is_earned_in_the_end(sale: Sale, age: Size, refits: [Refit]) {
+  require age >= sale.curve.points.size, every refit in refits { age >= refit.curve.points.size }
+
+  claim sale.earned_at(age, refits) == sale.price
+
+  if not refits.is_empty() {
+    all_is_earned_in_the_end(sale, age, refits[..refits.size - 1])
+  }
+}
