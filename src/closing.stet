@@ -7,13 +7,15 @@
 import error
 import time { YearMonth }
 import ./proofs/books { has_totals, stored_totals, totals_add_up }
-import ./proofs/figures { is_up_to_date, posting_is_right, skipping_is_right }
+import ./proofs/figures { is_up_to_date, posting_is_right, skipping_is_right, terms_of }
 import ./proofs/progress { Place, beginning_keeps_figures, has_right_figures, is_right, place_in }
+import ./proofs/reruns { keeps_entries_due }
 import ./state { Close, Progress, State }
 
 // Begins the close of `month`, unless it has already begun.
 pub fn begin(edit state: State, month: YearMonth, now: Moment) {
   claim if has_right_figures(old state) { has_right_figures(state) }
+  claim keeps_entries_due(old state, state)
 
   if state.closes.has(month) { return }
 
@@ -41,6 +43,7 @@ pub type BatchSize = Size where it >= 1
 // Takes the close of `month` through its next `batch_size` contracts.
 pub fn advance(edit state: State, month: YearMonth, batch_size: BatchSize) {
   claim if has_right_figures(old state) { has_right_figures(state) }
+  claim keeps_entries_due(old state, state)
   claim if totals_add_up(old state) { totals_add_up(state) }
 
   var close = state.closes.get(month) else panic("a close that's due is there")
@@ -68,6 +71,13 @@ pub fn advance(edit state: State, month: YearMonth, batch_size: BatchSize) {
       if was_right and state.contracts.row(key) is some(contract) {
         is_right(key, contract, curves, if ids[..done].has(key) { closed } else { from })
       }
+    }
+
+    invariant every key: Text {
+      identical(
+        state.contracts.row(key).map(row => terms_of(row)),
+        (old state).contracts.row(key).map(row => terms_of(row)),
+      )
     }
 
     // No other month is posted.

@@ -9,6 +9,7 @@ import ./contract { Amount, CancelError, Contract }
 import ./earning { Cents, Sale }
 import ./paging { Paging }
 import ./proofs/progress { cancellation_keeps_figures, has_right_figures, sale_keeps_figures }
+import ./proofs/reruns { keeps_entries_due }
 import ./state { Code, State, database }
 
 pub fn add_routes(edit router: http.Router<Text>) {
@@ -70,6 +71,7 @@ fn post_contract(by: Seller, request: Request, new: NewContract) -> Response {
 fn record_sale(edit state: State, new: NewContract) -> Contract {
   claim if succeeds { (old state).is_first_open(result.booked_in, new.sold_on) }
   claim if has_right_figures(old state) { has_right_figures(state) }
+  claim keeps_entries_due(old state, state)
 
   if state.contracts.has(new.id) { fail error.conflict("that id is in use", code: "id_taken") }
   (effective, curve) = state.curve_in_force(new.line, new.sold_on)
@@ -130,6 +132,7 @@ fn record_cancellation(edit state: State, id: Code, date: Date, now: Moment) -> 
   }
 
   claim if has_right_figures(old state) { has_right_figures(state) }
+  claim keeps_entries_due(old state, state)
 
   var contract = error.found(state.contracts.get(id))
   spec uncanceled = contract

@@ -8,6 +8,7 @@ import ./access { Actuary }
 import ./curve { Curve, Ppm }
 import ./paging { Paging }
 import ./proofs/progress { curve_keeps_figures, has_right_figures }
+import ./proofs/reruns { curve_keeps_entries, keeps_entries_due }
 import ./state { Code, State, database }
 
 pub fn add_routes(edit router: http.Router<Text>) {
@@ -37,6 +38,7 @@ fn put_curve(by: Actuary, request: Request, line: Code, effective: Date, body: U
 
 fn record_curve(edit state: State, line: Code, effective: Date, curve: Curve) {
   claim if has_right_figures(old state) { has_right_figures(state) }
+  claim keeps_entries_due(old state, state)
 
   if state.has_sale_since(line, effective) {
     fail error.conflict(
@@ -51,6 +53,7 @@ fn record_curve(edit state: State, line: Code, effective: Date, curve: Curve) {
 
   state.curves.put((line, effective), curve)
   proof curve_keeps_figures(old state, state, line, effective)
+  proof curve_keeps_entries(old state, state, line, effective)
 }
 
 data CurvesReply is Json { curves: List<CurveReply>, next: Text? }

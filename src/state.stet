@@ -9,6 +9,7 @@ import ./earning { Refit }
 import ./proofs/books { has_curves_in_force, totals_add_up }
 import ./proofs/progress { has_right_figures }
 import ./proofs/refits { CurveRow, are_the_refit_rows, is_in_order, is_refit, refits_among }
+import ./proofs/reruns { keeps_entries_due }
 
 // A contract's id, or a product line's name. It goes in paths and in the ledger's CSV, so it can't
 // hold anything that a spreadsheet would run as a formula.
@@ -345,6 +346,7 @@ pub State is saved_state.Stored {
       proved require if has_curves_in_force(before) { has_curves_in_force(after) }
       proved require if totals_add_up(before) { totals_add_up(after) }
       proved require if has_right_figures(before) { has_right_figures(after) }
+      proved require keeps_entries_due(before, after)
     }
   }
 }
