@@ -42,6 +42,13 @@ pub type BatchSize = Size where it >= 1
 
 // Takes the close of `month` through its next `batch_size` contracts.
 pub fn advance(edit state: State, month: YearMonth, batch_size: BatchSize) {
+  // Each batch gets past another contract, or else ends the close.
+  claim (old state).closes.row(month)?.progress is some(was)
+    and state.closes.row(month) is some(saved)
+    and if saved.progress is some(now) {
+      now.last_id > was.last_id and state.contracts.row(now.last_id) is not none
+    }
+
   claim if has_right_figures(old state) { has_right_figures(state) }
   claim keeps_entries_due(old state, state)
   claim if totals_add_up(old state) { totals_add_up(state) }

@@ -69,7 +69,20 @@ fn post_contract(by: Seller, request: Request, new: NewContract) -> Response {
 }
 
 fn record_sale(edit state: State, new: NewContract) -> Contract {
-  claim if succeeds { (old state).is_first_open(result.booked_in, new.sold_on) }
+  // A sale with a new id is accepted if its line had a curve by then, and is stored as it was sent.
+  claim succeeds
+    == ((old state).contracts.row(new.id) is none and any effective: Date {
+      effective <= new.sold_on and (old state).curves.row((new.line, effective)) is not none
+    })
+
+  claim if succeeds {
+    identical(state.contracts.row(new.id), some(result))
+      and result.line == new.line
+      and result.sale.price == new.price_cents
+      and result.sale.sold_on == new.sold_on
+      and (old state).is_first_open(result.booked_in, new.sold_on)
+  }
+
   claim if has_right_figures(old state) { has_right_figures(state) }
   claim keeps_entries_due(old state, state)
 
@@ -125,8 +138,14 @@ fn cancel_contract(by: Seller, request: Request, id: Code, body: Cancel) -> Resp
 }
 
 fn record_cancellation(edit state: State, id: Code, date: Date, now: Moment) -> Contract {
+  // Any contract can be canceled once, as of any day from its sale until today.
+  claim succeeds
+    == ((old state).contracts.row(id) is some(was)
+      and was.cancellation is none
+      and was.sale.sold_on <= date <= time.date(now))
   claim if succeeds {
-    result.cancellation is some(canceled)
+    identical(state.contracts.row(id), some(result))
+      and result.cancellation is some(canceled)
       and canceled.date == date
       and (old state).is_first_open(canceled.booked_in, date)
   }

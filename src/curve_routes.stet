@@ -37,6 +37,14 @@ fn put_curve(by: Actuary, request: Request, line: Code, effective: Date, body: U
 }
 
 fn record_curve(edit state: State, line: Code, effective: Date, curve: Curve) {
+  // A curve is accepted unless it would reach back to one of its line's sales or closes.
+  claim succeeds == every id: Text {
+    if (old state).contracts.row(id) is some(contract) and contract.line == line {
+      contract.sale.sold_on < effective and (old state).is_open(effective.year_month())
+    }
+  }
+
+  claim if succeeds { state.curves.row((line, effective)) == some(curve) }
   claim if has_right_figures(old state) { has_right_figures(state) }
   claim keeps_entries_due(old state, state)
 

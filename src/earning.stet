@@ -59,6 +59,16 @@ fn earned_along(curve: Curve, price: Cents, start: Size, earned: Cents, age: Siz
 
   claim earned <= result <= price
   claim if age > start and age >= curve.points.size { result == price }
+  claim if age <= start { result == earned }
+
+  // The share of what was unearned is the share of the remaining claims, to the cent below.
+  spec passed_since = curve.share_at(age) - curve.share_at(start)
+  spec left = million - curve.share_at(start)
+  claim if age > start and left > 0 {
+    (result - earned) * left <= (price - earned) * passed_since < (result - earned + 1) * left
+  }
+
+  claim if age > start and left == 0 { result == price }
 
   if age <= start { return earned }
   passed = curve.share_at(start)

@@ -6,6 +6,7 @@ import server/http { Request, Response, SignedIn }
 import server/sheets
 import server/verbs { Verbs }
 import ./contract { Contract }
+import ./proofs/books { earned_in, refunded_in }
 import ./state { database }
 
 pub fn add_routes(edit router: http.Router<Text>) {
@@ -28,6 +29,12 @@ Line is csv.Csv
 // Returns none if the month's close left the contract out. A line is as of the end of its month, so
 // it mustn't show anything that was booked later.
 fn line_for(id: Str, contract: Contract, month: YearMonth) -> Line? {
+  claim (result is not none) == contract.earned.has(month)
+  claim if result is some(line) {
+    line.earned_cents == earned_in(contract, month)
+      and line.refund_cents == refunded_in(contract, month)
+  }
+
   earned = try contract.earned.get(month)
   refund = contract.refund_in(month) else 0
   var to_date = 0
