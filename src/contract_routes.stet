@@ -80,6 +80,7 @@ fn record_sale(edit state: State, new: NewContract) -> Contract {
       and result.line == new.line
       and result.sale.price == new.price_cents
       and result.sale.sold_on == new.sold_on
+      and state.is_in_force(new.line, result.curve_effective, result.sale.curve, new.sold_on)
       and (old state).is_first_open(result.booked_in, new.sold_on)
   }
 

@@ -228,6 +228,10 @@ pub fn State.has_close_since(self, line: Text, date: Date) -> Bool {
 // The rules check a sale's curve and a booking by these two, and not by the lookups that the routes
 // use, so that one slip can't pass both.
 fn State.gives_curve_of(self, contract: Contract) -> Bool {
+  claim result == @is_in_force(
+    contract.line, contract.curve_effective, contract.sale.curve, contract.sale.sold_on,
+  )
+
   (effective, sold_on) = (contract.curve_effective, contract.sale.sold_on)
   keys = @curves.all().under(contract.line).keys()
   @curves.get((contract.line, effective)) == some(contract.sale.curve)
