@@ -17,8 +17,6 @@ pub proof fn close_leaves_none_out(state: State, id: Text, contract: Contract, m
   require identical(state.contracts.row(id), some(contract))
 
   claim terms_of(contract).calls_for(state.curves.entries(), month, contract.earned.get(month))
-
-  prove is_right(id, contract, state.curves.entries(), place_in(state))
 }
 
 // Once the month of a cancellation is closed, the earnings and the refund add up to the price.
@@ -31,10 +29,6 @@ pub proof fn cancellation_loses_no_cent(state: State, id: Text, contract: Contra
   }
 
   prove is_right(id, contract, state.curves.entries(), place_in(state))
-
-  if contract.cancellation is some(canceled) and is_closed(state, canceled.booked_in) {
-    close_leaves_none_out(state, id, contract, canceled.booked_in)
-  }
 }
 
 // A contract earns nothing before the month of its sale, or after the one that settles its
@@ -53,7 +47,6 @@ pub proof fn earns_only_while_in_force(
   claim contract.earned[month] >= 0 or contract.cancellation?.booked_in == month
 
   curves = state.curves.entries()
-  prove is_right(id, contract, curves, place_in(state))
   prove terms_of(contract).calls_for(curves, month, contract.earned.get(month))
   if contract.cancellation?.booked_in != month {
     only_cancellations_reverse(terms_of(contract), curves, month)

@@ -104,8 +104,6 @@ pub proof fn months_join(terms: Terms, curves: [CurveRow], month: YearMonth, nex
 
   claim terms.total_before(curves, next) == terms.total_after(curves, month)
 
-  prove terms.sale.age_entering(next) == terms.sale.age_leaving(month)
-
   later_curves_dont_count(
     terms.sale,
     terms.sale.age_leaving(month),
@@ -140,8 +138,6 @@ pub proof fn skipping_is_right(contract: Contract, curves: [CurveRow], month: Ye
   if contract.cancellation?.booked_in != month {
     only_cancellations_reverse(terms_of(contract), curves, month)
   }
-
-  prove terms_of(contract).calls_for(curves, month, none)
 }
 
 pub proof fn posting_is_right(was: Contract, now: Contract, curves: [CurveRow], month: YearMonth) {
@@ -155,8 +151,6 @@ pub proof fn posting_is_right(was: Contract, now: Contract, curves: [CurveRow], 
   }
 
   claim is_up_to_date(now, curves, month, true)
-
-  prove terms_of(was).calls_for(curves, month, now.earned.get(month))
 }
 
 pub proof fn next_month_is_ready(
@@ -184,10 +178,6 @@ pub proof fn unposted_is_up_to_date(
   require terms_of(contract).is_in_order()
 
   claim is_up_to_date(contract, curves, latest, is_reached)
-
-  prove every month: YearMonth {
-    if month < contract.booked_in { terms_of(contract).calls_for(curves, month, none) }
-  }
 }
 
 pub proof fn later_cancellation_waits(

@@ -82,14 +82,10 @@ pub proof fn sale_keeps_figures(before: State, after: State, id: Text, contract:
 
   claim if has_right_figures(before) { has_right_figures(after) }
 
-  prove identical(place_in(after), place_in(before))
-
   first_open_month(before, contract.booked_in, contract.sale.sold_on)
   if place_in(before) is some(at) {
     unposted_is_up_to_date(contract, before.curves.entries(), at.month, at.has_reached(id))
   }
-
-  prove is_right(id, contract, before.curves.entries(), place_in(before))
 }
 
 proof fn first_open_month(state: State, month: YearMonth, date: Date) {
@@ -124,15 +120,10 @@ pub proof fn cancellation_keeps_figures(
   claim if has_right_figures(before) { has_right_figures(after) }
 
   if has_right_figures(before) and now.cancellation is some(canceled) {
-    prove identical(place_in(after), place_in(before))
     prove is_right(id, was, before.curves.entries(), place_in(before))
-    first_open_month(before, canceled.booked_in, canceled.date)
-    prove canceled.booked_in >= now.booked_in
     if place_in(before) is some(at) {
       later_cancellation_waits(was, now, before.curves.entries(), at.month, at.has_reached(id))
     }
-
-    prove is_right(id, now, before.curves.entries(), place_in(before))
   }
 }
 
@@ -155,16 +146,7 @@ pub proof fn refits_stay(
 
   (was, now) = (before.curves.entries(), after.curves.entries())
   prove is_in_order(was)
-  prove is_in_order(now)
   refit_rows_are_in_order(now, line, effective, month)
-  filter_is(now, row => is_refit(row, line, effective, month))
-  prove every row in now {
-    if is_refit(row, line, effective, month) { was.has(row) }
-  }
-
-  prove every row in was {
-    if is_refit(row, line, effective, month) { now.has(row) }
-  }
 
   are_the_refit_rows(refit_rows(now, line, effective, month), was, line, effective, month)
 }
@@ -176,8 +158,6 @@ pub proof fn curve_keeps_figures(before: State, after: State, line: Text, effect
     or every id: Text { before.contracts.row(id)?.line != line }
 
   claim if has_right_figures(before) { has_right_figures(after) }
-
-  prove identical(place_in(after), place_in(before))
 
   (was, now) = (before.curves.entries(), after.curves.entries())
   prove every id: Text {

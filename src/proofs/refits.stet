@@ -58,8 +58,6 @@ pub proof fn are_the_refit_rows(
 
   claim identical(found, refit_rows(rows, line, effective, month))
 
-  refit_rows_are_in_order(rows, line, effective, month)
-  filter_is(rows, row => is_refit(row, line, effective, month))
   same_members_sorted(found, refit_rows(rows, line, effective, month), (a, b) => a.0 < b.0)
 }
 

@@ -69,7 +69,6 @@ pub proof fn any_run_gives_the_same_figures(
   claim entry_posted(ended, id, month) == entry_due(begun, id, month)
 
   if ended.contracts.row(id) is some(contract) { close_leaves_none_out(ended, id, contract, month) }
-  prove entry_posted(ended, id, month) == entry_due(ended, id, month)
 }
 
 pub proof fn curve_keeps_entries(before: State, after: State, line: Text, effective: Date) {
