@@ -3,12 +3,13 @@
 //
 // Its figures can't depend on when it stops or how long it takes, because its inputs are fixed as
 // it begins: from then on, a sale or a cancellation is booked in a later month, and a refit has to
-// be dated in one.
+// be dated in one. proofs/reruns.stet proves that.
 import error
 import time { YearMonth }
 import ./proofs/books { has_totals, stored_totals, totals_add_up }
-import ./proofs/figures { is_up_to_date, posting_is_right, skipping_is_right, terms_of }
-import ./proofs/progress { Place, beginning_keeps_figures, has_right_figures, is_right, place_in }
+import ./proofs/progress {
+  batch_keeps_figures, beginning_keeps_figures, has_right_figures, has_taken_in,
+}
 import ./proofs/reruns { keeps_entries_due }
 import ./state { Close, Progress, State }
 
@@ -56,35 +57,15 @@ pub fn advance(edit state: State, month: YearMonth, batch_size: BatchSize) {
   var close = state.closes.get(month) else panic("a close that's due is there")
   progress = close.progress else panic("a close that's due is in progress")
   ids = state.contracts.all().after(progress.last_id).limit(batch_size).keys()
-
-  spec curves = state.curves.entries()
-  spec was_right = has_right_figures(state)
-  spec from = Place { month, last_id: progress.last_id }
-  spec closed = Place { month, last_id: none }
-  prove if was_right { identical(place_in(state), some(from)) }
-  prove every j in 0..ids.size {
-    every i in 0..j { ids[i] < ids[j] }
-  }
-
-  prove every id in ids { id > progress.last_id }
-  prove every key: Text {
-    if state.contracts.row(key) is not none and key > progress.last_id {
-      ids.has(key) or (ids.last() is some(last_id) and last_id < key)
-    }
-  }
+  spec began_after = progress.last_id
 
   for done, id in ids {
-    invariant every key: Text {
-      if was_right and state.contracts.row(key) is some(contract) {
-        is_right(key, contract, curves, if ids[..done].has(key) { closed } else { from })
+    invariant has_taken_in(old state, state, month, ids[..done])
+    invariant if totals_add_up(old state) { has_totals(state, month, close) }
+    invariant if totals_add_up(old state) {
+      every other: YearMonth {
+        other == month or has_totals(state, other, stored_totals(state, other))
       }
-    }
-
-    invariant every key: Text {
-      identical(
-        state.contracts.row(key).map(row => terms_of(row)),
-        (old state).contracts.row(key).map(row => terms_of(row)),
-      )
     }
 
     // No other month is posted.
@@ -95,36 +76,14 @@ pub fn advance(edit state: State, month: YearMonth, batch_size: BatchSize) {
       }
     }
 
-    invariant if totals_add_up(old state) { has_totals(state, month, close) }
-    invariant if totals_add_up(old state) {
-      every other: YearMonth {
-        other == month or has_totals(state, other, stored_totals(state, other))
-      }
-    }
-
-    var contract = state.contracts.get(id) else panic("the walk just found it")
-    spec unposted = contract
     prove not ids[..done].has(id)
-    prove if was_right { is_right(id, contract, curves, from) }
-    prove if was_right { is_up_to_date(contract, curves, month, false) }
-    if not contract.is_due(month) {
-      proof {
-        if was_right { skipping_is_right(contract, curves, month) }
-      }
-
-      prove if was_right { is_right(id, contract, curves, closed) }
-      continue
-    }
+    var contract = state.contracts.get(id) else panic("the walk just found it")
+    if not contract.is_due(month) { continue }
 
     close.earned += contract.post(
       month,
       state.refits(contract.line, contract.curve_effective, month),
     )
-    proof {
-      if was_right { posting_is_right(unposted, contract, curves, month) }
-    }
-
-    prove if was_right { is_right(id, contract, curves, closed) }
     close.refunded += contract.refund_in(month) else 0
     close.contracts += 1
     state.contracts.put(id, contract)
@@ -133,17 +92,5 @@ pub fn advance(edit state: State, month: YearMonth, batch_size: BatchSize) {
   close.progress =
     ids.last().map(last_id => Progress { last_id, resume_at: progress.resume_at + 1ms })
   state.closes.put(month, close)
-  spec to = Place { month, last_id: ids.last() }
-  prove if was_right { identical(place_in(state), some(to)) }
-  prove every key: Text {
-    if state.contracts.row(key) is not none {
-      to.has_reached(key) == (from.has_reached(key) or ids.has(key))
-    }
-  }
-
-  prove every key: Text {
-    if was_right and state.contracts.row(key) is some(contract) {
-      is_right(key, contract, curves, to)
-    }
-  }
+  proof batch_keeps_figures(old state, state, month, began_after, ids)
 }

@@ -129,28 +129,40 @@ pub proof fn only_cancellations_reverse(terms: Terms, curves: [CurveRow], month:
   )
 }
 
-// A close that passes a contract over leaves nothing out.
-pub proof fn skipping_is_right(contract: Contract, curves: [CurveRow], month: YearMonth) {
-  require is_up_to_date(contract, curves, month, false), not contract.is_due(month)
+// Whether `now` is what the close of `month` makes of `was`.
+pub spec fn is_taken_in(
+  was: Contract,
+  now: Contract,
+  curves: [CurveRow],
+  month: YearMonth,
+) -> Bool {
+  if not was.is_due(month) { return identical(now, was) }
 
-  claim is_up_to_date(contract, curves, month, true)
-
-  if contract.cancellation?.booked_in != month {
-    only_cancellations_reverse(terms_of(contract), curves, month)
-  }
+  identical(terms_of(now), terms_of(was))
+    and now.total_earned() == terms_of(was).total_after(curves, month)
+    and now.earned.get(month) is some(amount)
+    and amount == now.total_earned() - was.total_earned()
+    and every other: YearMonth {
+      other == month or now.earned.get(other) == was.earned.get(other)
+    }
 }
 
-pub proof fn posting_is_right(was: Contract, now: Contract, curves: [CurveRow], month: YearMonth) {
-  require is_up_to_date(was, curves, month, false), was.is_due(month)
-  require identical(terms_of(now), terms_of(was))
-  require now.total_earned() == terms_of(was).total_after(curves, month)
-  require now.earned.get(month) is some(amount)
-    and amount == now.total_earned() - was.total_earned()
-  require every other: YearMonth {
-    other == month or now.earned.get(other) == was.earned.get(other)
-  }
+// A close posts the right amount to a contract, and passes it over only if it has nothing to post.
+pub proof fn taking_in_is_right(
+  was: Contract,
+  now: Contract,
+  curves: [CurveRow],
+  month: YearMonth,
+) {
+  require is_up_to_date(was, curves, month, false), is_taken_in(was, now, curves, month)
 
   claim is_up_to_date(now, curves, month, true)
+
+  if was.cancellation?.booked_in != month {
+    only_cancellations_reverse(terms_of(was), curves, month)
+  }
+
+  prove terms_of(was).calls_for(curves, month, now.earned.get(month))
 }
 
 pub proof fn next_month_is_ready(

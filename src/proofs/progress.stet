@@ -3,8 +3,8 @@ import time { Date, YearMonth }
 import ../contract { Contract }
 import ../state { State }
 import ./figures {
-  Terms, is_up_to_date, later_cancellation_waits, later_curve_waits, next_month_is_ready, terms_of,
-  unposted_is_up_to_date,
+  Terms, is_taken_in, is_up_to_date, taking_in_is_right, later_cancellation_waits,
+  later_curve_waits, next_month_is_ready, terms_of, unposted_is_up_to_date,
 }
 import ./refits {
   CurveRow, are_the_refit_rows, is_in_order, is_refit, refit_rows, refit_rows_are_in_order,
@@ -212,6 +212,56 @@ pub proof fn beginning_keeps_figures(before: State, after: State, month: YearMon
       match place_in(before) {
         some(at) => next_month_is_ready(contract, curves, at.month, month)
         none => unposted_is_up_to_date(contract, curves, month, false)
+      }
+    }
+  }
+}
+
+// Whether the close of `month` has taken in the contracts with these ids, and left the rest alone.
+pub spec fn has_taken_in(before: State, after: State, month: YearMonth, ids: [Text]) -> Bool {
+  every id: Text {
+    if ids.has(id) {
+      before.contracts.row(id) is some(was)
+        and after.contracts.row(id) is some(now)
+        and is_taken_in(was, now, before.curves.entries(), month)
+    } else {
+      identical(after.contracts.row(id), before.contracts.row(id))
+    }
+  }
+}
+
+// The batch `ids` goes on from `last_id` with no gap, and is empty only if no contract is left.
+pub proof fn batch_keeps_figures(
+  before: State,
+  after: State,
+  month: YearMonth,
+  last_id: Text,
+  ids: [Text],
+) {
+  require identical(after.curves, before.curves), after.closes.differs_only_at(before.closes, month)
+  require before.closes.row(month)?.progress?.last_id == some(last_id)
+  require after.closes.row(month) is some(close) and close.progress?.last_id == ids.last()
+  require has_taken_in(before, after, month, ids)
+  require every id: Text {
+    if before.contracts.row(id) is not none {
+      ids.has(id) == (id > last_id and (ids.is_empty() or id <= ids[ids.size - 1]))
+    }
+  }
+
+  claim if has_right_figures(before) { has_right_figures(after) }
+
+  if has_right_figures(before) {
+    curves = before.curves.entries()
+    (from, to) = (Place { month, last_id }, Place { month, last_id: ids.last() })
+    prove identical(place_in(before), some(from))
+    prove identical(place_in(after), some(to))
+    prove if ids.last() is some(last) { ids.has(last) and last > last_id }
+    prove every id: Text {
+      if after.contracts.row(id) is some(now) { is_right(id, now, curves, to) }
+    } by {
+      if before.contracts.row(id) is some(was) and after.contracts.row(id) is some(now) {
+        prove is_right(id, was, curves, from)
+        if ids.has(id) { taking_in_is_right(was, now, curves, month) }
       }
     }
   }
