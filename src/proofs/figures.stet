@@ -161,8 +161,6 @@ pub proof fn taking_in_is_right(
   if was.cancellation?.booked_in != month {
     only_cancellations_reverse(terms_of(was), curves, month)
   }
-
-  prove terms_of(was).calls_for(curves, month, now.earned.get(month))
 }
 
 pub proof fn next_month_is_ready(

@@ -1,15 +1,14 @@
 // However far the closes have got, every contract has just the figures that it has to have.
+// That's `has_right_figures`, and there's a lemma below for each kind of change that has to keep
+// it.
 import time { Date, YearMonth }
 import ../contract { Contract }
 import ../state { State }
 import ./figures {
-  Terms, is_taken_in, is_up_to_date, taking_in_is_right, later_cancellation_waits,
-  later_curve_waits, next_month_is_ready, terms_of, unposted_is_up_to_date,
+  Terms, is_taken_in, is_up_to_date, later_cancellation_waits, later_curve_waits,
+  next_month_is_ready, taking_in_is_right, terms_of, unposted_is_up_to_date,
 }
-import ./refits {
-  CurveRow, are_the_refit_rows, is_in_order, is_refit, refit_rows, refit_rows_are_in_order,
-  refits_among,
-}
+import ./refits { CurveRow, refits_among }
 
 // The latest close, and the last contract that it has reached, which is none once it has finished.
 pub spec data Place { month: YearMonth, last_id: Text? }
@@ -143,12 +142,6 @@ pub proof fn refits_stay(
     refits_among(after.curves.entries(), line, effective, month),
     refits_among(before.curves.entries(), line, effective, month),
   )
-
-  (was, now) = (before.curves.entries(), after.curves.entries())
-  prove is_in_order(was)
-  refit_rows_are_in_order(now, line, effective, month)
-
-  are_the_refit_rows(refit_rows(now, line, effective, month), was, line, effective, month)
 }
 
 pub proof fn curve_keeps_figures(before: State, after: State, line: Text, effective: Date) {
@@ -252,15 +245,12 @@ pub proof fn batch_keeps_figures(
 
   if has_right_figures(before) {
     curves = before.curves.entries()
-    (from, to) = (Place { month, last_id }, Place { month, last_id: ids.last() })
-    prove identical(place_in(before), some(from))
-    prove identical(place_in(after), some(to))
+    to = Place { month, last_id: ids.last() }
     prove if ids.last() is some(last) { ids.has(last) and last > last_id }
     prove every id: Text {
       if after.contracts.row(id) is some(now) { is_right(id, now, curves, to) }
     } by {
       if before.contracts.row(id) is some(was) and after.contracts.row(id) is some(now) {
-        prove is_right(id, was, curves, from)
         if ids.has(id) { taking_in_is_right(was, now, curves, month) }
       }
     }

@@ -10,12 +10,7 @@ pub spec fn is_refit(row: CurveRow, line: Text, effective: Date, month: YearMont
   row.0.0 == line and row.0.1 > effective and row.0.1.year_month() <= month
 }
 
-pub spec fn refit_rows(
-  rows: [CurveRow],
-  line: Text,
-  effective: Date,
-  month: YearMonth,
-) -> [CurveRow] {
+spec fn refit_rows(rows: [CurveRow], line: Text, effective: Date, month: YearMonth) -> [CurveRow] {
   rows.filter(row => is_refit(row, line, effective, month))
 }
 
@@ -32,17 +27,7 @@ pub spec fn refits_among(
 
 pub spec fn is_in_order(rows: [CurveRow]) -> Bool { rows.strictly_sorted((a, b) => a.0 < b.0) }
 
-pub proof fn refit_rows_are_in_order(
-  rows: [CurveRow],
-  line: Text,
-  effective: Date,
-  month: YearMonth,
-) {
-  require is_in_order(rows)
-
-  claim is_in_order(refit_rows(rows, line, effective, month))
-}
-
+// Rows that are in order, and are just the refits, can only be one list.
 pub proof fn are_the_refit_rows(
   found: [CurveRow],
   rows: [CurveRow],
