@@ -59,6 +59,16 @@ pub fn advance(edit state: State, month: YearMonth, batch_size: BatchSize) {
   ids = state.contracts.all().after(progress.last_id).limit(batch_size).keys()
   spec began_after = progress.last_id
 
+  // The batch has the ids that follow the last one's, with no gap.
+  prove every id in ids { began_after < id <= ids[ids.size - 1] }
+
+  // Any others come after the batch, and so are left for the next.
+  prove every id: Text {
+    if state.contracts.row(id) is not none and id > began_after {
+      ids.has(id) or (ids.last() is some(last_id) and last_id < id)
+    }
+  }
+
   for done, id in ids {
     invariant has_taken_in(old state, state, month, ids[..done])
     invariant if totals_add_up(old state) { has_totals(state, month, close) }
