@@ -242,6 +242,7 @@ fn run_books(seed: u64, year: Int) -> Books {
   books.sell("M", "fans", 1000, opening)
   while books.next_to_close() < opening.0 + 6 { books.take_any_step(edit rng) }
   while books.is_unfinished() { books.begin_close() }
+  books.begin_close()  // This one has to be empty.
 
   for figures in books.closes { figures.compare() }
   expect books.closes.sum(figures => figures.earned + figures.refunded)
