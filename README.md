@@ -48,25 +48,47 @@ up to 100 letters, digits, dots, dashes and underscores, and begins with a lette
 data is held in memory: 100,000 contracts with five years of closes took 500 MB, and 3 s to close.
 
 ## How sure it is
-**Proved,** trusting the library's store:
+**Proved,** for every route and job:
 - A stored curve never decreases, and ends at exactly one million.
 - A contract's earned total is never over its price, or below zero.
-- No route or job changes or removes an amount that a contract has earned, adds one to a month that
-  isn't closing, or changes a closed month's totals.
+- Nothing changes or removes an amount that a contract has earned, adds one to a month that isn't
+  closing, or changes a closed month's totals.
+- A sale is stored with the curve in force on its date, and no later upload puts another in force
+  then.
+- A sale or a cancellation is booked in its own month if that's open, and otherwise in the first
+  that is.
 - A stored refund is the price minus what the contract's own curve had earned by the cancellation
-  date, and is never negative. No route or job changes that curve, or replaces a refund.
-- When a close settles a cancellation, the contract's earnings and its refund add up to its price.
-- In the formula for earnings, a refit has no effect on earlier months, and never takes back what
-  was earned.
+  date, and is never negative. Nothing changes that curve, or replaces a refund.
+- A close leaves no contract out. A closed month has each contract that's first booked in it, has
+  its cancellation settled in it, or is still earning, and no other. Each has the amount that its
+  curve and its line's refits give, or if it's settled, whatever brings it to its price less its
+  refund.
+- A month's earned total, refunded total and count are those of its contracts.
+- No cent is lost or counted twice. Once a cancellation's month is closed, the contract's earnings
+  and refund add up to its price, and it never earns again. A contract that isn't canceled has
+  earned its whole price once it's booked, and the month in which its curves all run out is closed.
+- A refit has no effect on earlier months. Only settling a cancellation posts a negative amount.
+- An interrupted close gives the figures of an uninterrupted one. What each contract is due in a
+  month is fixed as the close begins, and the close ends with just that, whatever the size of its
+  batches and whatever is saved between them.
+
+**Where the proofs stop:**
+- They trust the library's store: that its tables and indexes do what they say, and that after a
+  crash each change is there whole or not at all.
+- Those about the books as a whole (src/proofs/) show that an empty store is right, and that each
+  change keeps it so. Nothing checks that of data from an earlier build, or data that was edited by
+  hand.
+- They say what a close has given once it ends. Each batch is proved to move it on, but that the job
+  runs the batches, without a panic and again after a restart, is only tested.
+- The functions that record a curve, a sale and a cancellation are proved to accept each valid one.
+  That a request reaches them, and that a month can be closed when it should be, is only tested.
 
 **Checked on every change, and tested:** only the right team makes each kind of change, months close
-in order, nothing is booked or refitted in a closed month, and the months' totals add up to what the
-contracts earned.
+in order, and a curve changes only after its line's sales and closes. The months' earned totals,
+refunded totals and counts, taken together, are also checked against the contracts.
 
 **Only tested:**
-- An interrupted close gives the figures of an uninterrupted one. The tests use shutdowns, crashes,
-  power losses, disk faults, and sales and cancellations that arrive meanwhile.
-- Finding the curve in force at a sale and a contract's refits, the exact amounts after a refit, that
-  a close leaves out no contract, and that every cent is earned or refunded in the end. These are
-  compared with a plain model.
+- Shutdowns, crashes, power losses and disk faults during a close, and requests that race one.
 - What the replies and the CSV show, including that a closed month's schedule stays the same.
+- That the proofs' formula for earnings is the one in NOTES.md. A plain model checks every schedule
+  and total, over three product lines, year ends, leap days, and restarts in the middle of a close.

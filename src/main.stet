@@ -2,12 +2,17 @@
 //
 // What must never happen, and what stops it:
 // - A stored curve decreases, or doesn't end at one million. The claims on `Curve` rule that out.
-// - A contract has any curve but the one in force at its sale. `State.rules` refuses that.
+// - A contract has any curve but the one in force at its sale, or is booked in a month whose close
+//   has begun. `State.rules` refuses those, and it's proved that no route or job tries.
 // - A contract earns more than its price, or has a refund that isn't what the curve at sale gives.
 //   The claims on `Contract` rule those out.
 // - A closed month's figures change, or a contract is refunded twice. `State.rules` refuses those,
 //   and it's proved that no route or job tries.
-// - An interrupted close comes back to other figures. closing.stet says why it can't, and
+// - A month's totals differ from its contracts'. proofs/books.stet rules that out, and
+//   `State.rules` checks their sums.
+// - A close leaves a contract out, or a cent is lost or counted twice. proofs/cents.stet rules
+//   those out.
+// - An interrupted close comes back to other figures. proofs/reruns.stet rules that out, and
 //   closing.tests and shutdown.tests try it.
 
 import cores
