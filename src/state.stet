@@ -153,9 +153,7 @@ pub fn State.refits(self, line: Text, effective: Date, month: YearMonth) -> List
 
 // A month is open until its close, or a later month's, has begun.
 pub spec fn State.is_open(self, month: YearMonth) -> Bool {
-  every later: YearMonth {
-    if later >= month { @closes.row(later) is none }
-  }
+  every (begun, _) in @closes.entries() { begun < month }
 }
 
 fn State.latest_close(self) -> YearMonth? {
@@ -243,7 +241,7 @@ fn State.allows_booking(self, date: Date, month: YearMonth) -> Bool {
   claim result == @is_first_open(month, date)
 
   follows_a_close = month.plus_months(-1) is some(previous) and @closes.has(previous)
-  is_open = @closes.all().from(month).first() is none
+  is_open = @closes.all().from(month).keys().is_empty()
   prove is_open == @is_open(month)
   prove if is_open and month.plus_months(-1) is some(previous) {
     follows_a_close == not @is_open(previous)
