@@ -90,3 +90,14 @@ test "a sale that races a close is earned in one month or the next, and only onc
       }
   })
 }
+
+test "a close ends while the day's sales keep coming" {
+  with_server(() => {
+    load_books()
+    set_disk_fault(:slow(10ms))
+    _ = start_close("2026-01")
+    for number in 100..150 { _ = sell("G-{number}", "fans", 1000, "2027-02-28") }
+    expect accountant().get("/months/2026-01").text_at("status") == "closed"
+    expect_january()
+  })
+}
