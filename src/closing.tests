@@ -1,5 +1,8 @@
 import tasks
 import server/scenarios { power_loss, set_disk_fault, start, wait }
+import ./contract { Contract }
+import ./earning { Sale }
+import ./samples { curve_of, date, month_of }
 import ./scenes {
   accountant, cancel, close, earned_by_month, expect_refusal, get_schedule, schedule_rows, sell,
   start_close, upload, with_server,
@@ -100,4 +103,46 @@ test "a close ends while the day's sales keep coming" {
     expect accountant().get("/months/2026-01").text_at("status") == "closed"
     expect_january()
   })
+}
+
+// The first part of an id. The rest counts up, as a seller's serial numbers do.
+type Series = a | m | z
+
+fn add_sale(edit state: State, series: Series, sold_on: Str) {
+  sale = Sale { price: 1000, sold_on: date(sold_on), curve: curve_of([250_000, 1_000_000]) }
+  contract = Contract("fans", sale, date("2026-01-01"), state.booking_month(sale.sold_on))
+  state.contracts.insert("{series.name}-{state.contracts.size().zero_pad(6)}", contract)
+}
+
+const now = Moment.from_seconds(1_800_000_000)  // in January 2027
+
+type SmallBatch = Size where 1 <= it <= 4
+data Arrival { series: Series, is_late: Bool }
+
+test "how many batches a close takes doesn't depend on what's sold meanwhile" (
+  sold: List<Series>,
+  arrivals: List<Arrival>,
+  batch_size: SmallBatch,
+) {
+  january = month_of("2026-01")
+  var state = State {}
+  for series in sold + [Series.m] { add_sale(edit state, series, "2026-01-01") }
+  count = state.contracts.size()
+  begin(edit state, january, now)
+
+  // One more batch may be needed to find that no contract is left.
+  for _ in 0..=count.ceil_div(batch_size) {
+    for arrival in arrivals.first_items(8) {
+      add_sale(
+        edit state,
+        arrival.series,
+        if arrival.is_late { "2026-01-01" } else { "2026-02-01" },
+      )
+    }
+
+    if state.month_in_progress() is not none { advance(edit state, january, batch_size) }
+  }
+
+  expect state.closes.get(january)
+    == Close { progress: none, contracts: count, earned: count * 250 }
 }
