@@ -8,10 +8,11 @@ import error
 import time { YearMonth }
 import ./proofs/books { has_totals, stored_totals, totals_add_up }
 import ./proofs/progress {
-  batch_keeps_figures, beginning_keeps_figures, has_right_figures, has_taken_in,
+  batch_keeps_figures, beginning_keeps_figures, has_right_figures, has_taken_in, is_after,
+  is_next_batch, is_waiting, turn_in,
 }
 import ./proofs/reruns { keeps_entries_due }
-import ./state { Close, Progress, State }
+import ./state { Close, Progress, State, Turn, month_number, turn_of }
 
 // Begins the close of `month`, unless it has already begun.
 pub fn begin(edit state: State, month: YearMonth, now: Moment) {
@@ -33,7 +34,7 @@ pub fn begin(edit state: State, month: YearMonth, now: Moment) {
     fail error.conflict("the month before is still closing", code: "still_closing")
   }
 
-  state.closes.insert(month, Close { progress: Progress { last_id: "", resume_at: now } })
+  state.closes.insert(month, Close { progress: Progress { resume_at: now } })
   proof beginning_keeps_figures(old state, state, month)
 }
 
@@ -41,13 +42,40 @@ pub fn begin(edit state: State, month: YearMonth, now: Moment) {
 // out.
 pub type BatchSize = Size where it >= 1
 
+// The ids of the next contracts, among those that are booked by `month`.
+fn next_batch(state: State, month: YearMonth, last_turn: Turn?, size: BatchSize) -> List<Text> {
+  claim result.size <= size
+  claim every id in result { is_waiting(state, id, month, last_turn) }
+  claim every id in result {
+    turn_in(state, id) is some(turn) and not is_after(turn, turn_in(state, result[result.size - 1]))
+  }
+
+  // Any others come after the batch, and so are left for the next.
+  claim every id: Text {
+    if is_waiting(state, id, month, last_turn) {
+      result.has(id)
+        or (result.last() is some(last) and is_waiting(state, id, month, turn_in(state, last)))
+    }
+  }
+
+  next_month = month_number(month) + 1
+  waiting = state.contracts.all_by(it => it.turn).after(last_turn).before(next_month)
+  prove every id: Text {
+    if is_waiting(state, id, month, last_turn) { waiting.rows_left().has(id) }
+  }
+
+  waiting.limit(size).keys()
+}
+
 // Takes the close of `month` through its next `batch_size` contracts.
 pub fn advance(edit state: State, month: YearMonth, batch_size: BatchSize) {
-  // Each batch gets past another contract, or else ends the close.
+  // Each batch gets past another contract that's booked by `month`, or else ends the close.
   claim (old state).closes.row(month)?.progress is some(was)
     and state.closes.row(month) is some(saved)
     and if saved.progress is some(now) {
-      now.last_id > was.last_id and state.contracts.row(now.last_id) is not none
+      now.last_turn is some(turn)
+        and is_waiting(old state, turn.1, month, was.last_turn)
+        and turn_in(state, turn.1) == turn
     }
 
   claim if has_right_figures(old state) { has_right_figures(state) }
@@ -56,19 +84,10 @@ pub fn advance(edit state: State, month: YearMonth, batch_size: BatchSize) {
 
   var close = state.closes.get(month) else panic("a close that's due is there")
   progress = close.progress else panic("a close that's due is in progress")
-  ids = state.contracts.all().after(progress.last_id).limit(batch_size).keys()
-  spec began_after = progress.last_id
-
-  // The batch has the ids that follow the last one's, with no gap.
-  prove every id in ids { began_after < id <= ids[ids.size - 1] }
-
-  // Any others come after the batch, and so are left for the next.
-  prove every id: Text {
-    if state.contracts.row(id) is not none and id > began_after {
-      ids.has(id) or (ids.last() is some(last_id) and last_id < id)
-    }
-  }
-
+  ids = next_batch(state, month, progress.last_turn, batch_size)
+  last_turn =
+    ids.last().map(id => turn_of(id, state.contracts.get(id) else panic("the walk just found it")))
+  prove is_next_batch(state, month, progress.last_turn, ids, last_turn)
   for done, id in ids {
     invariant has_taken_in(old state, state, month, ids[..done])
     invariant if totals_add_up(old state) { has_totals(state, month, close) }
@@ -86,7 +105,6 @@ pub fn advance(edit state: State, month: YearMonth, batch_size: BatchSize) {
       }
     }
 
-    prove not ids[..done].has(id)
     var contract = state.contracts.get(id) else panic("the walk just found it")
     if not contract.is_due(month) { continue }
 
@@ -100,7 +118,7 @@ pub fn advance(edit state: State, month: YearMonth, batch_size: BatchSize) {
   }
 
   close.progress =
-    ids.last().map(last_id => Progress { last_id, resume_at: progress.resume_at + 1ms })
+    last_turn.map(turn => Progress { last_turn: turn, resume_at: progress.resume_at + 1ms })
   state.closes.put(month, close)
-  proof batch_keeps_figures(old state, state, month, began_after, ids)
+  proof batch_keeps_figures(old state, state, month, ids)
 }

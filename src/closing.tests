@@ -17,14 +17,16 @@ fn load_books() {
   _ = cancel("F-2", "2026-01-20")
 }
 
-fn expect_january() {
+// `free_ids` are any other January contracts, which cost nothing.
+fn expect_january(free_ids: [Text] = []) {
   expect close("2026-01").json_at("totals")
-    == `{"contracts":3,"earned_cents":1000,"refunded_cents":2000}`
-  expect schedule_rows("2026-01") == [
-    "2026-01,F-1,fans,1000,250,0,250,750",
-    "2026-01,F-2,fans,2000,0,2000,0,0",
-    "2026-01,F-3,fans,3000,750,0,750,2250",
-  ]
+    == "\{\"contracts\":{3 + free_ids.size},\"earned_cents\":1000,\"refunded_cents\":2000}"
+  expect schedule_rows("2026-01")
+    == free_ids.map(id => "2026-01,{id},fans,0,0,0,0,0") + [
+      "2026-01,F-1,fans,1000,250,0,250,750",
+      "2026-01,F-2,fans,2000,0,2000,0,0",
+      "2026-01,F-3,fans,3000,750,0,750,2250",
+    ]
 }
 
 // This runs many times, with a crash, a power loss, a full disk or a failed sync at each write.
@@ -52,9 +54,11 @@ test "two requests to close the same month close it once" {
 test "what arrives during an interrupted close waits for the next month" {
   with_server(() => {
     load_books()
-    for number in 10..40 { _ = sell("E-{number}", "fans", 1000, "2026-03-01") }
+    _ = sell("D-1", "fans", 1000, "2026-03-01")
+    free_ids = List.filled_by(30, number => "E-{number.zero_pad(2)}")
+    for id in free_ids { _ = sell(id, "fans", 0, "2026-01-01") }
 
-    // The slow disk keeps the close among the March sales, which come first.
+    // The slow disk keeps the close among the free contracts, which come first.
     set_disk_fault(:slow(200ms))
     _ = start_close("2026-01")
     expect sell("F-4", "fans", 4000, "2026-01-01").text_at("booked_in") == "2026-02"
@@ -66,7 +70,7 @@ test "what arrives during an interrupted close waits for the next month" {
     power_loss()
     set_disk_fault(:ok)
     start([])
-    expect_january()
+    expect_january(free_ids)
 
     _ = close("2026-02")
     expect schedule_rows("2026-02") == [

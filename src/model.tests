@@ -224,7 +224,7 @@ fn Books.take_any_step(edit self, edit rng: random.Rng) {
     0 => @begin_close()
     1 | 2 | 3 => @upload(Fit { line, effective: day, points: any_points(edit rng) })
     4 | 5 | 6 => {
-      // The letter puts it before or behind the place that a close has reached.
+      // The letter keeps the order of the ids apart from that of the sales.
       id = "{["A", "M", "Z"][rng.below(3)]}-{@policies.size}"
       @sell(id, line, [0, 1, 9999, 10_000_000_000][rng.below(4)], day)
     }

@@ -23,17 +23,34 @@ fn is_code(text: Str) -> Bool {
     and text.bytes.all(byte => byte.is_letter() or byte.is_digit() or byte is '.' | '-' | '_')
 }
 
-pub data ContractIndexes { sold_on: store.Index<Date>, sold_in_line: store.Index<(Text, Date)> }
+// The number of the month that a contract is booked in, and its id. A close takes contracts in this
+// order, so any that are recorded once it has begun come after all of its own.
+pub type Turn = (Int, Text)
+
+// A proof can follow a walk over turns only if their month is an Int.
+pub fn month_number(month: YearMonth) -> Int { month.year * 12 + month.month }
+
+pub fn turn_of(id: Text, contract: Contract) -> Turn { (month_number(contract.booked_in), id) }
+
+pub data ContractIndexes {
+  sold_on: store.Index<Date>,
+  sold_in_line: store.Index<(Text, Date)>,
+  turn: store.Index<Turn>,
+}
 
 pub ContractIndexes is store.Indexes<Text, Contract> {
-  fn add_keys(edit self, _id: Text, contract: Contract) {
+  fn add_keys(edit self, id: Text, contract: Contract) {
     @sold_on.add(contract.sale.sold_on)
     @sold_in_line.add((contract.line, contract.sale.sold_on))
+    @turn.add(turn_of(id, contract))
   }
 }
 
-// How far a close has got. It goes through the contracts in the order of their ids.
-pub data Progress { last_id: Text, resume_at: Moment }
+// How far a close has got. `last_turn` is none until its first batch.
+pub data Progress { last_turn: Turn? = none, resume_at: Moment }
+
+// A close that was saved with a `last_id` starts over, and passes by what it has already posted.
+pub Progress is store.Row { removed = ["last_id"] }
 
 // A month whose close has begun, with its totals so far. It's closed once `progress` is none.
 pub data Close { progress: Progress?, contracts: Int = 0, earned: Int = 0, refunded: Int = 0 }
@@ -241,7 +258,12 @@ fn State.allows_booking(self, date: Date, month: YearMonth) -> Bool {
   claim result == @is_first_open(month, date)
 
   follows_a_close = month.plus_months(-1) is some(previous) and @closes.has(previous)
-  is_open = @closes.all().from(month).keys().is_empty()
+  later = @closes.all().from(month).keys()
+  is_open = later.is_empty()
+  prove if later.first() is some(begun) {
+    begun >= month and @closes.row(begun) is some(close) and @closes.entries().has((begun, close))
+  }
+
   prove is_open == @is_open(month)
   prove if is_open and month.plus_months(-1) is some(previous) {
     follows_a_close == not @is_open(previous)

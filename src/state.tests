@@ -89,7 +89,7 @@ test "a sale or a cancellation is booked in the first open month" {
 }
 
 fn add_close(edit state: State, month: Str) {
-  state.closes.put(month_of(month), Close { progress: Progress { last_id: "", resume_at: now } })
+  state.closes.put(month_of(month), Close { progress: Progress { resume_at: now } })
 }
 
 test "finance closes one month at a time, in order" {

@@ -3,18 +3,26 @@
 // it.
 import time { Date, YearMonth }
 import ../contract { Contract }
-import ../state { State }
+import ../state { Progress, State, Turn, turn_of }
 import ./figures {
   Terms, is_taken_in, is_up_to_date, later_cancellation_waits, later_curve_waits,
   next_month_is_ready, taking_in_is_right, terms_of, unposted_is_up_to_date,
 }
 import ./refits { CurveRow, refits_among }
 
-// The latest close, and the last contract that it has reached, which is none once it has finished.
-pub spec data Place { month: YearMonth, last_id: Text? }
+pub spec fn is_after(turn: Turn, last_turn: Turn?) -> Bool {
+  if last_turn is some(last) { turn > last } else { true }
+}
 
-pub spec fn Place.has_reached(self, id: Text) -> Bool {
-  if @last_id is some(last_id) { id <= last_id } else { true }
+// The latest close, and how far it has got, which is none once it has finished.
+pub spec data Place { month: YearMonth, progress: Progress? }
+
+pub spec fn Place.has_reached(self, id: Text, contract: Contract) -> Bool {
+  if @progress is some(so_far) {
+    not is_after(turn_of(id, contract), so_far.last_turn)
+  } else {
+    true
+  }
 }
 
 // This is none before the first close.
@@ -22,7 +30,7 @@ pub spec fn place_in(state: State) -> Place? {
   opaque
 
   claim if result is some(place) {
-    state.closes.row(place.month) is some(close) and place.last_id == close.progress?.last_id
+    state.closes.row(place.month) is some(close) and place.progress == close.progress
   }
 
   claim every month: YearMonth {
@@ -30,7 +38,7 @@ pub spec fn place_in(state: State) -> Place? {
   }
 
   (month, close) = try state.closes.entries().last()
-  Place { month, last_id: close.progress?.last_id }
+  Place { month, progress: close.progress }
 }
 
 // A contract is booked in the month of its sale, or else no later than the first that's open.
@@ -44,15 +52,10 @@ pub spec fn is_booked_in_time(contract: Contract, place: Place?) -> Bool {
 
 pub spec fn is_right(id: Text, contract: Contract, curves: [CurveRow], place: Place?) -> Bool {
   opaque
-
-  // A close begins after the id "", so it would pass that one by.
-  id != ""
-    and is_booked_in_time(contract, place)
-    and terms_of(contract).is_in_order()
-    and match place {
-      some(at) => is_up_to_date(contract, curves, at.month, at.has_reached(id))
-      none => contract.earned.is_empty()
-    }
+  is_booked_in_time(contract, place) and terms_of(contract).is_in_order() and match place {
+    some(at) => is_up_to_date(contract, curves, at.month, at.has_reached(id, contract))
+    none => contract.earned.is_empty()
+  }
 }
 
 pub spec fn closes_one_at_a_time(state: State) -> Bool {
@@ -76,14 +79,19 @@ pub proof fn sale_keeps_figures(before: State, after: State, id: Text, contract:
   require identical(after, State { ..before, contracts: after.contracts })
   require after.contracts.differs_only_at(before.contracts, id),
     identical(after.contracts.row(id), some(contract))
-  require id != "", contract.earned.is_empty(), contract.cancellation is none
+  require contract.earned.is_empty(), contract.cancellation is none
   require before.is_first_open(contract.booked_in, contract.sale.sold_on)
 
   claim if has_right_figures(before) { has_right_figures(after) }
 
   first_open_month(before, contract.booked_in, contract.sale.sold_on)
   if place_in(before) is some(at) {
-    unposted_is_up_to_date(contract, before.curves.entries(), at.month, at.has_reached(id))
+    unposted_is_up_to_date(
+      contract,
+      before.curves.entries(),
+      at.month,
+      at.has_reached(id, contract),
+    )
   }
 }
 
@@ -121,7 +129,7 @@ pub proof fn cancellation_keeps_figures(
   if has_right_figures(before) and now.cancellation is some(canceled) {
     prove is_right(id, was, before.curves.entries(), place_in(before))
     if place_in(before) is some(at) {
-      later_cancellation_waits(was, now, before.curves.entries(), at.month, at.has_reached(id))
+      later_cancellation_waits(was, now, before.curves.entries(), at.month, at.has_reached(id, was))
     }
   }
 }
@@ -175,7 +183,7 @@ pub proof fn curve_keeps_figures(before: State, after: State, line: Text, effect
         )
       }
 
-      later_curve_waits(contract, was, now, at.month, at.has_reached(id))
+      later_curve_waits(contract, was, now, at.month, at.has_reached(id, contract))
     }
   }
 }
@@ -183,9 +191,9 @@ pub proof fn curve_keeps_figures(before: State, after: State, line: Text, effect
 pub proof fn beginning_keeps_figures(before: State, after: State, month: YearMonth) {
   require identical(after, State { ..before, closes: after.closes })
   require after.closes.differs_only_at(before.closes, month),
-    after.closes.row(month)?.progress?.last_id == some("")
+    after.closes.row(month)?.progress is some(begun) and begun.last_turn is none
   require match place_in(before) {
-    some(at) => at.last_id is none and at.month.months_until(month) == 1
+    some(at) => at.progress is none and at.month.months_until(month) == 1
     none => every id: Text {
       if before.contracts.row(id) is some(contract) { month <= contract.sale.sold_on.year_month() }
     }
@@ -194,7 +202,10 @@ pub proof fn beginning_keeps_figures(before: State, after: State, month: YearMon
   claim if has_right_figures(before) { has_right_figures(after) }
 
   curves = before.curves.entries()
-  prove identical(place_in(after), some(Place { month, last_id: "" }))
+  prove identical(
+    place_in(after),
+    some(Place { month, progress: after.closes.row(month)?.progress }),
+  )
   prove every id: Text {
     if before.contracts.row(id) is some(contract)
         and is_right(id, contract, curves, place_in(before)) {
@@ -223,35 +234,52 @@ pub spec fn has_taken_in(before: State, after: State, month: YearMonth, ids: [Te
   }
 }
 
-// The batch `ids` goes on from `last_id` with no gap, and is empty only if no contract is left.
-pub proof fn batch_keeps_figures(
-  before: State,
-  after: State,
+pub spec fn turn_in(state: State, id: Text) -> Turn? { turn_of(id, try state.contracts.row(id)) }
+
+// Whether the close of `month` has yet to get past this contract.
+pub spec fn is_waiting(state: State, id: Text, month: YearMonth, last_turn: Turn?) -> Bool {
+  state.contracts.row(id) is some(contract)
+    and contract.booked_in <= month
+    and is_after(turn_of(id, contract), last_turn)
+}
+
+// Whether `ids` goes on from `last_turn` with no gap as far as `end`, and is empty only if no
+// contract is waiting.
+pub spec fn is_next_batch(
+  state: State,
   month: YearMonth,
-  last_id: Text,
+  last_turn: Turn?,
   ids: [Text],
-) {
-  require identical(after.curves, before.curves), after.closes.differs_only_at(before.closes, month)
-  require before.closes.row(month)?.progress?.last_id == some(last_id)
-  require after.closes.row(month) is some(close) and close.progress?.last_id == ids.last()
-  require has_taken_in(before, after, month, ids)
-  require every id: Text {
-    if before.contracts.row(id) is not none {
-      ids.has(id) == (id > last_id and (ids.is_empty() or id <= ids[ids.size - 1]))
-    }
+  end: Turn?,
+) -> Bool {
+  end == (if ids.last() is some(last) { turn_in(state, last) } else { none }) and every id: Text {
+    ids.has(id)
+      == (is_waiting(state, id, month, last_turn)
+        and not (end is not none and is_waiting(state, id, month, end)))
   }
+}
+
+pub proof fn batch_keeps_figures(before: State, after: State, month: YearMonth, ids: [Text]) {
+  require identical(after.curves, before.curves), after.closes.differs_only_at(before.closes, month)
+  require before.closes.row(month)?.progress is some(began)
+    and after.closes.row(month) is some(close)
+    and (close.progress is none) == ids.is_empty()
+    and is_next_batch(before, month, began.last_turn, ids, close.progress?.last_turn)
+  require has_taken_in(before, after, month, ids)
 
   claim if has_right_figures(before) { has_right_figures(after) }
 
   if has_right_figures(before) {
     curves = before.curves.entries()
-    to = Place { month, last_id: ids.last() }
-    prove if ids.last() is some(last) { ids.has(last) and last > last_id }
+    to = Place { month, progress: after.closes.row(month)?.progress }
     prove every id: Text {
       if after.contracts.row(id) is some(now) { is_right(id, now, curves, to) }
     } by {
       if before.contracts.row(id) is some(was) and after.contracts.row(id) is some(now) {
-        if ids.has(id) { taking_in_is_right(was, now, curves, month) }
+        // A contract that's booked later has nothing to post, so the close may end without it.
+        if (ids.has(id) or was.booked_in > month) and is_up_to_date(was, curves, month, false) {
+          taking_in_is_right(was, now, curves, month)
+        }
       }
     }
   }
