@@ -38,9 +38,11 @@ pub fn begin(edit state: State, month: YearMonth, now: Moment) {
   proof beginning_keeps_figures(old state, state, month)
 }
 
+pub const max_batch_size = 10_000
+
 // An empty batch is how a close knows that it's done, so a size of 0 would leave every contract
 // out.
-pub type BatchSize = Size where it >= 1
+pub type BatchSize = Size where 1 <= it <= max_batch_size
 
 // The ids of the next contracts, among those that are booked by `month`.
 fn next_batch(state: State, month: YearMonth, last_turn: Turn?, size: BatchSize) -> List<Text> {

@@ -17,7 +17,9 @@ pub fn add_routes(edit router: http.Router<Text>) {
 }
 
 // A hundred years of months is far more than any appliance lasts.
-type Points = List<Ppm> where it.size <= 1200, "can have at most 1200 months"
+pub const max_months = 1200
+
+type Points = List<Ppm> where it.size <= max_months, "can have at most 1200 months"
 
 data Upload is Json { cumulative_ppm: Points }
 data CurveReply is Json { line: Text, effective: Date, cumulative_ppm: List<Ppm> }

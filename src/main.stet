@@ -22,7 +22,7 @@ import server/config
 import server/http
 import server/saved_state
 import ./access
-import ./closing { BatchSize }
+import ./closing { BatchSize, max_batch_size }
 import ./contract_routes
 import ./curve_routes
 import ./month_routes
@@ -41,7 +41,7 @@ fn main() {
   system.private_file_modes()  // so that this machine's other users can't read what it saves
   host = settings.host("HOST") else "127.0.0.1"
   port = settings.port("PORT") else 8080
-  batch_size = settings.int("CLOSE_BATCH", 1, 10_000) else 500
+  batch_size = settings.int("CLOSE_BATCH", 1, max_batch_size) else 500
   tokens = access.Tokens.from_env()
   http_config = http.Config {
     max_body: 65_536,
