@@ -15,7 +15,7 @@ long random tokens in place of these.
     tmp/main
 
 It listens on `HOST` and `PORT` (127.0.0.1:8080), and keeps its data in `DATA` (data/). A close saves
-its place after every `CLOSE_BATCH` contracts (500). In another terminal:
+its place after every `CLOSE_BATCH` contracts (500, and at most 1,000). In another terminal:
 
     as() { token=example-$1-token; route=$2; shift 2; curl -s -H "Authorization: Bearer $token" "127.0.0.1:8080$route" "$@"; echo; }
     as actuary /lines/washers/curves/2026-01-01 -X PUT --json '{"cumulative_ppm": [100000, 400000, 800000, 1000000]}'

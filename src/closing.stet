@@ -38,7 +38,8 @@ pub fn begin(edit state: State, month: YearMonth, now: Moment) {
   proof beginning_keeps_figures(old state, state, month)
 }
 
-pub const max_batch_size = 10_000
+// A batch has to fit in one change to the store, however large its contracts have grown.
+pub const max_batch_size = 1000
 
 // An empty batch is how a close knows that it's done, so a size of 0 would leave every contract
 // out.
