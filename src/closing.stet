@@ -16,6 +16,19 @@ import ./state { Close, Progress, State, Turn, month_number, turn_of }
 
 // Begins the close of `month`, unless it has already begun.
 pub fn begin(edit state: State, month: YearMonth, now: Moment) {
+  // The next month can be closed once it's over, unless the one before is still closing.
+  claim succeeds
+    == ((old state).closes.row(month) is not none
+      or (month.last_day() < time.date(now)
+        and (old state).next_to_close() == month
+        and (old state).month_in_progress() is none))
+  claim if succeeds { state.closes.row(month) is not none }
+
+  // A close can't be undone, so it never begins while the month still has a day to run.
+  claim if (old state).closes.row(month) is none and time.date(now) <= month.last_day() {
+    identical(state, old state)
+  }
+
   claim if has_right_figures(old state) { has_right_figures(state) }
   claim keeps_entries_due(old state, state)
 
