@@ -15,6 +15,15 @@ SPEC.md is silent on each of these. The program does what the answer says.
    refit lengthens or shortens that.
 5. **Who may do what?** One server keeps one seller's books. Actuaries upload curves, sales staff
    record sales and cancellations, and finance closes months. All of them may read everything.
+6. **Can a mistyped sale be corrected?** No. Canceling it as of its own date earns nothing, but the
+   ledger then shows a refund of its whole price, and its id stays taken. If nothing has been closed
+   yet, a year that's too early also makes finance close every month from then.
+7. **Can a mistaken curve be withdrawn?** No. It can be replaced, but only until a sale or a close
+   reaches its date. A refit under a misspelled name starts a new line, and leaves the real one as
+   it was.
+8. **How far back may things be dated?** A cancellation may go back to the day of the sale, and so
+   refund the whole price years later. A curve may go back as far as the rules below allow, and then
+   sets the refund of a sale that was made before the upload but is reported after it.
 
 ## Rules that must always hold
 1. A stored curve never decreases, and ends at exactly one million.
@@ -33,6 +42,7 @@ SPEC.md is silent on each of these. The program does what the answer says.
 - A refit can't be dated in a month whose close has begun, unless its line has no sales yet.
 - A month is earned along the curve that's in force on its last day.
 - Months close in order, from that of the earliest sale, and only once they've ended.
+- Sales can go on during a close, which doesn't wait for them to stop.
 - A sale that's reported after its month's close has begun is booked in the first open month, where
   it catches up on all that it would have earned.
 - A cancellation that's reported that late is settled in the first open month too, and its refund is

@@ -46,6 +46,8 @@ an `Idempotency-Key` header. An error is `{"error": code, "message": text}`.
 A curve has up to 1,200 months, and a price is 0 to 10,000,000,000 cents. An id or a line's name is
 up to 100 letters, digits, dots, dashes and underscores, and begins with a letter or a digit. The
 data is held in memory: 100,000 contracts with five years of closes took 500 MB, and 3 s to close.
+Every close adds to it. If memory fills up, a close stays at `closing` and the log says why. It goes
+on once the server is restarted with more.
 
 ## How sure it is
 **Proved,** for every route and job:
@@ -78,10 +80,14 @@ data is held in memory: 100,000 contracts with five years of closes took 500 MB,
 - Those about the books as a whole (src/proofs/) show that an empty store is right, and that each
   change keeps it so. Nothing checks that of data from an earlier build, or data that was edited by
   hand.
-- They say what a close has given once it ends. Each batch is proved to move it on, but that the job
-  runs the batches, without a panic and again after a restart, is only tested.
+- They say what a close has given once it ends. Each batch is proved to get past another of the
+  contracts that were booked when it began, so later sales can't prolong it. That the job runs the
+  batches, without a panic and again after a restart, and that the store can save each, is only
+  tested.
 - The functions that record a curve, a sale and a cancellation are proved to accept each valid one.
-  That a request reaches them, and that a month can be closed when it should be, is only tested.
+  The one that begins a close is proved to accept the next month once it's over, and never sooner.
+  That a request reaches them, that a sale can't be dated in the future, and that the first month to
+  close is no earlier than the first sale's, is only tested.
 
 **Checked on every change, and tested:** only the right team makes each kind of change, months close
 in order, and a curve changes only after its line's sales and closes. The months' earned totals,
@@ -90,5 +96,8 @@ refunded totals and counts, taken together, are also checked against the contrac
 **Only tested:**
 - Shutdowns, crashes, power losses and disk faults during a close, and requests that race one.
 - What the replies and the CSV show, including that a closed month's schedule stays the same.
-- That the proofs' formula for earnings is the one in NOTES.md. A plain model checks every schedule
-  and total, over three product lines, year ends, leap days, and restarts in the middle of a close.
+- That the proofs' formulas for earnings and refunds are those in NOTES.md. A plain model checks
+  every schedule and total, over three product lines, year ends, leap days, and restarts in the
+  middle of a close.
+- That the largest batch of the largest contracts can be saved. slow/long_book.stet, which is run by
+  hand, closes all 1,200 months of the longest curve.

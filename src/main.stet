@@ -14,6 +14,8 @@
 //   those out.
 // - An interrupted close comes back to other figures. proofs/reruns.stet rules that out, and
 //   closing.tests and shutdown.tests try it.
+// - A close never ends. The claim on `closing.advance` keeps later sales from prolonging one, and
+//   batch_size.tests sees that each batch can be saved.
 
 import cores
 import settings
