@@ -202,10 +202,6 @@ pub proof fn beginning_keeps_figures(before: State, after: State, month: YearMon
   claim if has_right_figures(before) { has_right_figures(after) }
 
   curves = before.curves.entries()
-  prove identical(
-    place_in(after),
-    some(Place { month, progress: after.closes.row(month)?.progress }),
-  )
   prove every id: Text {
     if before.contracts.row(id) is some(contract)
         and is_right(id, contract, curves, place_in(before)) {
