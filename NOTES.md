@@ -1,29 +1,7 @@
 # Notes
 
 ## Open questions
-SPEC.md is silent on each of these. The program does what the answer says.
-1. **What if a refit has earned more than a cancellation lets the seller keep?** The refund follows
-   the curve at sale, and closed months can't change, so the difference is reversed as a *negative*
-   amount in the first month that's still open.
-2. **Does part of a month earn anything?** No. A curve has a point for each month, and nothing is
-   assumed between them. A contract reaches point n on the nth monthly anniversary of its sale, or on
-   the 1st of the following month if that month has no such day.
-3. **Does a refit apply to contracts that were already sold?** Yes, from the month in which it takes
-   effect. What's still unearned is spread over what's left of the new curve, with no catch-up for
-   earlier months. If nothing is left of the new curve, it's all earned at the next anniversary.
-4. **Does a contract have a term?** Only its curves say how long it earns, so a longer or shorter
-   refit lengthens or shortens that.
-5. **Who may do what?** One server keeps one seller's books. Actuaries upload curves, sales staff
-   record sales and cancellations, and finance closes months. All of them may read everything.
-6. **Can a mistyped sale be corrected?** No. Canceling it as of its own date earns nothing, but the
-   ledger then shows a refund of its whole price, and its id stays taken. If nothing has been closed
-   yet, a year that's too early also makes finance close every month from then.
-7. **Can a mistaken curve be withdrawn?** No. It can be replaced, but only until a sale or a close
-   reaches its date. A refit under a misspelled name starts a new line, and leaves the real one as
-   it was.
-8. **How far back may things be dated?** A cancellation may go back to the day of the sale, and so
-   refund the whole price years later. A curve may go back as far as the rules below allow, and then
-   sets the refund of a sale that was made before the upload but is reported after it.
+None.
 
 ## Rules that must always hold
 1. A stored curve never decreases, and ends at exactly one million.
@@ -34,8 +12,16 @@ SPEC.md is silent on each of these. The program does what the answer says.
 5. No cent is lost or counted twice: in the end, what a contract earned and what was refunded add up
    to its price.
 6. A close that's interrupted and rerun gives exactly the figures of an uninterrupted one.
+7. In every row of the rollforward, opening + sold − earned − refunded = closing, which is that
+   line's next opening. Current is between zero and closing.
+8. A closed month's rows agree with its schedule to the cent, and never change, whatever is sold,
+   canceled or refitted afterward.
+9. A forecast is to the cent what the closes then give, if nothing more is recorded. A preview's
+   `after` is exactly what the upload then gives. Asking for either changes nothing.
 
 ## Other rules
+- One server keeps one seller's books. Actuaries upload and preview curves, sales staff record sales
+  and cancellations, and finance closes months. All of them may read everything.
 - Dates are in UTC, and neither a sale nor a cancellation can be dated in the future.
 - A curve can be added or replaced only for a date after its line's last recorded sale, so the curve
   that was in force at a sale never changes.
@@ -50,3 +36,33 @@ SPEC.md is silent on each of these. The program does what the answer says.
 - A cancellation takes effect as its day begins, and can't be undone. One on the day of the sale
   refunds the whole price, and one after the curve at sale has ended refunds nothing.
 - A contract's earned total is rounded down to a cent, so a refund is rounded up.
+- If a refit has earned more than a cancellation lets the seller keep, the difference is reversed as
+  a *negative* amount in the first month that's still open.
+- Part of a month earns nothing. A contract reaches its curve's point n on the nth monthly
+  anniversary of its sale, or on the 1st of the following month if that month has no such day.
+- A refit applies to contracts that were already sold, from the month in which it takes effect.
+  What's still unearned is spread over what's left of the new curve, with no catch-up for earlier
+  months. If nothing is left of the new curve, it's all earned at the next anniversary.
+- A contract has no term. Only its curves say how long it earns, so a longer or shorter refit
+  lengthens or shortens that.
+- A mistyped sale can't be corrected. Canceling it as of its own date earns nothing, but the ledger
+  then shows a refund of its whole price, and its id stays taken. If nothing has been closed yet, a
+  year that's too early also makes finance close every month from then.
+- A mistaken curve can't be withdrawn. It can be replaced, but only until a sale or a close reaches
+  its date. A refit under a misspelled name starts a new line, and leaves the real one as it was.
+- A cancellation may be dated back to the day of the sale, and so refund the whole price years
+  later. A curve may go back as far as the rules above allow, and then sets the refund of a sale
+  that was made before the upload but is reported after it.
+
+### The rollforward
+- A sale counts as sold in the month in which it's booked, even if it was reported late.
+- A month's current amount is what its contracts would earn in the next twelve months, as things
+  stood at its end. It ignores any sale or cancellation that's booked later, and any refit that
+  takes effect later, even if that's already recorded.
+- A month is `closed` if its close, or a later month's, has finished. Any other is a `forecast`,
+  which takes in all that's recorded, including refits dated in the future. A month that's being
+  closed is a forecast that already has its final amounts.
+- An empty `line=` is malformed, and doesn't mean every line.
+- A preview is of the line in its path. A `line` in its query has to be well formed, and is otherwise
+  ignored.
+- A malformed query or curve is 400 even if the line has no curve.
