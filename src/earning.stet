@@ -118,6 +118,38 @@ pub fn Sale.earned_through(self, month: YearMonth, refits: [Refit]) -> Cents {
   earned_along(current, @price, start, earned, age)
 }
 
+// A contract's earned total as a month begins, once it's over, and twelve months after that if no
+// later refit comes.
+pub data Standing { entering: Cents, leaving: Cents, year_later: Cents }
+
+// How the contract stands in each of `months`, unless it's canceled. This takes up each refit once,
+// where `earned_through` would go through them all again for every month.
+pub fn Sale.standings(self, months: [YearMonth], refits: [Refit]) -> List<Standing> {
+  require every i in 1..months.size { months[i - 1] <= months[i] }
+  require every i in 1..refits.size { refits[i - 1].month <= refits[i].month }
+
+  var standings = List<Standing>()
+  var current = @curve, start: Size = 0, earned: Cents = 0, taken: Size = 0
+  for month in months {
+    while taken < refits.size and refits[taken].month <= month {
+      next_start = @age_entering(refits[taken].month)
+      earned = earned_along(current, @price, start, earned, next_start)
+      start = next_start
+      current = refits[taken].curve
+      taken += 1
+    }
+
+    age = @age_leaving(month)
+    standings.push(Standing {
+      entering: earned_along(current, @price, start, earned, @age_entering(month)),
+      leaving: earned_along(current, @price, start, earned, age),
+      year_later: earned_along(current, @price, start, earned, age + 12),
+    })
+  }
+
+  standings
+}
+
 pub proof fn refit_only_applies_going_forward(
   sale: Sale,
   month: YearMonth,

@@ -72,3 +72,30 @@ test "of two refits in one month, only the later counts" {
   later = refit("2026-03", [0, 0, 500_000, million])
   expect half_year(sold, [refit("2026-03", [million]), later]) == [100, 400, 700, 1000, 1000, 1000]
 }
+
+test "a month's standing looks a year ahead, but not at later refits" {
+  sold = sale(20_000, "2026-01-15", List.filled_by(20, age => (age + 1) * 50_000))
+  faster = refit("2026-04", [100_000, 300_000, 500_000, 800_000, million])
+  expect sold.standings(month_of("2026-03").through(month_of("2026-05")), [faster]) == [
+    Standing { entering: 1000, leaving: 2000, year_later: 14_000 },
+    Standing { entering: 2000, leaving: 7142, year_later: 20_000 },
+    Standing { entering: 7142, leaving: 14_857, year_later: 20_000 },
+  ]
+}
+
+test "a standing is the same whichever month the list begins with" {
+  sold = sale(1000, each("2026-01-01", "2026-01-31"), four_months)
+  slower = refit("2026-03", [50_000, 200_000, 400_000, 600_000, 800_000, million])
+  refits = [refit("2026-01", [0, 10, 20, million]), refit("2026-03", [million]), slower]
+  months = month_of("2026-01").through(month_of("2026-06"))
+  all = sold.standings(months, refits)
+  expect all.map(standing => Int(standing.leaving)) == half_year(sold, refits)
+
+  skipped = each(0..6)
+  expect sold.standings(months[skipped..], refits) == all[skipped..]
+}
+
+test "the calendar's last month has a year after it" {
+  expect sale(1000, "9999-12-01", four_months).standings([month_of("9999-12")], [])
+    == [Standing { entering: 0, leaving: 100, year_later: 1000 }]
+}
