@@ -28,6 +28,7 @@ import ./closing { BatchSize, max_batch_size }
 import ./contract_routes
 import ./curve_routes
 import ./month_routes
+import ./rollforward_routes
 import ./schedule
 import ./state { database }
 
@@ -36,6 +37,7 @@ fn add_routes(edit router: http.Router<Text>, batch_size: BatchSize) {
   contract_routes.add_routes(edit router)
   month_routes.add_routes(edit router, batch_size)
   schedule.add_routes(edit router)
+  rollforward_routes.add_routes(edit router)
   router.health("/healthz", () => true)
 }
 

@@ -61,3 +61,29 @@ pub fn schedule_rows(month: Str) -> List<Text> {
   expect reply.status() == 200
   reply.body.lines()[1..].map(row => "{row}")
 }
+
+pub fn get_report(query: Str) -> Reply { accountant().get("/rollforward?{query}") }
+
+// The six amounts at `path` in a report, in the order of the CSV's columns.
+pub fn amounts_at(reply: Reply, path: Str) -> Text {
+  ["opening", "sold", "earned", "refunded", "closing", "current"]
+    .map(name => "{reply.int_at("{path}.{name}_cents")}")
+    .join(",")
+}
+
+// The report whose months are at `path`, written as the CSV's rows are.
+pub fn json_rows(reply: Reply, path: Str = "months") -> List<Text> {
+  var rows = List<Text>()
+  for month in 0..reply.int_at("{path}.size") {
+    at = "{path}.{month}"
+    heading = "{reply.text_at("{at}.month")},{reply.text_at("{at}.status")}"
+    for line in 0..reply.int_at("{at}.lines.size") {
+      row = "{at}.lines.{line}"
+      rows.push("{heading},{reply.text_at("{row}.line")},{amounts_at(reply, row)}")
+    }
+  }
+
+  rows
+}
+
+pub fn report_rows(query: Str) -> List<Text> { json_rows(get_report(query)) }

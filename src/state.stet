@@ -99,6 +99,13 @@ pub fn State.curve_in_force(self, line: Text, date: Date) -> (Date, Curve)? {
   none
 }
 
+// Each product line that has a curve, in byte order.
+pub fn State.lines(self) -> List<Text> {
+  var lines = @curves.all().keys().map(((line, _)) => line)
+  lines.dedup()
+  lines
+}
+
 spec fn State.sale_date(self, id: Text, line: Text) -> Date? {
   contract = try @contracts.row(id)
   if contract.line == line { contract.sale.sold_on } else { none }
@@ -213,6 +220,11 @@ pub fn State.next_to_close(self) -> YearMonth? {
 pub fn State.month_in_progress(self) -> YearMonth? {
   latest = try @latest_close()
   if @closes.get(latest)?.progress is not none { latest } else { none }
+}
+
+// Whether the close of `month`, or of a later month, has finished.
+pub fn State.has_finished_close_since(self, month: YearMonth) -> Bool {
+  @closes.all().from(month).values().any(close => close.progress is none)
 }
 
 // Whether `month` is the first that's open, counting from that of `date`.

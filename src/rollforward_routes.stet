@@ -1,0 +1,34 @@
+// The routes for the rollforward of unearned revenue.
+import error
+import time { YearMonth }
+import server/http { Request, Response, SignedIn }
+import server/verbs { Verbs }
+import ./rollforward { Report, report }
+import ./state { Code, State, database }
+
+pub fn add_routes(edit router: http.Router<Text>) { router.read("GET /rollforward", show_report) }
+
+const max_months = 120
+
+data Query { first: YearMonth, last: YearMonth, line: Code? }
+Query is http.Query { null_is_none = false }  // so that a blank `line` doesn't mean every line
+
+fn Query.months(self) -> List<YearMonth> {
+  if not (0 <= @first.months_until(@last) < max_months) {
+    fail error.bad_request("a report covers 1 to 120 months, from first to last")
+  }
+
+  @first.through(@last)
+}
+
+// Reports on `line`, or on every line if that's none.
+fn report_on(state: State, line: Code?, months: [YearMonth]) -> Report {
+  name = line else return report(state, state.lines(), months)
+  if state.curves.count_under(name) == 0 { fail error.not_found("that line has no curve") }
+  report(state, [name], months)
+}
+
+fn show_report(_: SignedIn<Text>, request: Request, query: Query) -> Response {
+  months = query.months()
+  database.read(request, state => http.json_of(200, report_on(state, query.line, months)))
+}

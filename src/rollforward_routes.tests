@@ -1,0 +1,154 @@
+import server/scenarios { anonymous }
+import ./scenes {
+  actuary, amounts_at, cancel, close, get_report, report_rows, sell, seller, upload, with_server,
+}
+
+with scenarios
+
+// Each of these sets of books goes on from the one before.
+fn sell_in_january() {
+  _ = upload("washers", "2026-01-01", [100_000, 400_000, 800_000, 1_000_000])
+  _ = upload("fridges", "2026-01-01", List.filled_by(20, age => (age + 1) * 50_000))
+  _ = sell("W-1", "washers", 12_000, "2026-01-01")
+  _ = sell("F-1", "fridges", 20_000, "2026-01-15")
+}
+
+fn close_through_february() {
+  sell_in_january()
+  for month in ["2026-01", "2026-02"] { _ = close(month) }
+}
+
+fn report_late() {
+  close_through_february()
+  _ = sell("W-2", "washers", 9999, "2026-01-20")
+  expect cancel("W-1", "2026-02-10").int_at("cancellation.refund_cents") == 10_800
+}
+
+const faster_fridges = [100_000, 300_000, 500_000, 800_000, 1_000_000]
+
+const winter = "first=2025-12&last=2026-02"
+
+fn winter_rows(status: Str) -> List<Text> {
+  [
+    "2026-01,{status},fridges,0,20000,0,0,20000,12000",
+    "2026-01,{status},washers,0,12000,1200,0,10800,10800",
+    "2026-02,{status},fridges,20000,0,1000,0,19000,12000",
+    "2026-02,{status},washers,10800,0,3600,0,7200,7200",
+  ]
+}
+
+fn statuses(query: Str) -> List<Text> {
+  reply = get_report(query)
+  List.filled_by(reply.int_at("months.size"), at => reply.text_at("months.{at}.status"))
+}
+
+test "a report has every month asked for, with its lines and their total" {
+  with_server(() => {
+    sell_in_january()
+    expect report_rows(winter) == winter_rows("forecast")
+
+    reply = get_report(winter)
+    expect reply.json_at("months.0")
+      == `{"month":"2025-12","status":"forecast","lines":[],"total":{"opening_cents":0,`
+        + `"sold_cents":0,"earned_cents":0,"refunded_cents":0,"closing_cents":0,"current_cents":0}}`
+    expect reply.json_at("months.1.lines.0")
+      == `{"line":"fridges","opening_cents":0,"sold_cents":20000,"earned_cents":0,`
+        + `"refunded_cents":0,"closing_cents":20000,"current_cents":12000}`
+    expect amounts_at(reply, "months.1.total") == "0,32000,1200,0,30800,22800"
+    expect amounts_at(get_report("{winter}&line=washers"), "months.1.total")
+      == "0,12000,1200,0,10800,10800"
+  })
+}
+
+test "closing a month changes its status, and that of earlier months, but no amount" {
+  with_server(() => {
+    close_through_february()
+    expect report_rows(winter) == winter_rows("closed")
+    expect statuses("first=2025-12&last=2026-03") == ["closed", "closed", "closed", "forecast"]
+  })
+}
+
+test "a late sale or cancellation counts where it's booked" {
+  with_server(() => {
+    report_late()
+    expect report_rows(winter) == winter_rows("closed")
+    expect report_rows("first=2026-03&last=2026-06&line=washers") == [
+      "2026-03,forecast,washers,7200,9999,399,10800,6000,6000",
+      "2026-04,forecast,washers,6000,0,4000,0,2000,2000",
+      "2026-05,forecast,washers,2000,0,2000,0,0,0",
+    ]
+  })
+}
+
+test "the closes give what was forecast, and a later cancellation takes back what a refit earned" {
+  with_server(() => {
+    report_late()
+    _ = upload("fridges", "2026-04-10", faster_fridges)
+    forecast = report_rows("first=2026-03&last=2026-07")
+    for month in 3..=7 { _ = close("2026-0{month}") }
+    expect report_rows("first=2026-03&last=2026-07")
+      == forecast.map(row => row.replace("forecast", "closed"))
+
+    expect cancel("F-1", "2026-07-20").int_at("cancellation.refund_cents") == 14_000
+    expect report_rows("first=2026-06&last=2026-09") == [
+      "2026-06,closed,fridges,5143,0,5143,0,0,0",
+      "2026-08,forecast,fridges,0,0,-14000,14000,0,0",
+    ]
+  })
+}
+
+test "lines are in byte order, and one with nothing to show is left out" {
+  with_server(() => {
+    for line in ["b", "a-1", "a", "B", "9", "10", "unsold", "free"] {
+      for effective in ["2026-01-01", "2026-02-01"] { _ = upload(line, effective, [1_000_000]) }
+      if line != "unsold" {
+        _ = sell(line, line, if line == "free" { 0 } else { 5 }, "2026-01-01")
+      }
+    }
+
+    expect report_rows(winter)
+      == ["10", "9", "B", "a", "a-1", "b"].map(line => "2026-01,forecast,{line},0,5,5,0,0,0")
+    expect report_rows("{winter}&line=unsold") == []
+  })
+}
+
+test "a report covers 1 to 120 months, anywhere in the calendar" {
+  with_server(() => {
+    expect statuses("first=2026-01&last=2026-01") == ["forecast"]
+    sell_in_january()
+    for query in ["2026-01&last=2035-12", "0000-01&last=0009-12", "9990-01&last=9999-12"] {
+      expect get_report("first={query}").int_at("months.size") == 120
+    }
+  })
+}
+
+test "a bad query is refused, and so is a line that has no curve" {
+  with_server(() => {
+    sell_in_january()
+    for query in [
+      "first=2026-01&last=2036-01",
+      "first=0000-01&last=9999-12",
+      "first=2026-03&last=2026-02",
+      "first=2026-13&last=2027-01",
+      "first=2026-01&last=2026-02-01",
+      "first=&last=2026-01",
+      "first=2026-01",
+      "last=2026-01",
+      "{winter}&line=-washers",
+      "{winter}&line=",
+    ] {
+      expect get_report(query).status() == 400
+    }
+
+    for line in ["wahsers", "washer", "Washers"] {
+      expect get_report("{winter}&line={line}").status() == 404
+    }
+  })
+}
+
+test "any team may read a report, and nobody else" {
+  with_server(() => {
+    for team in [actuary(), seller()] { expect team.get("/rollforward?{winter}").status() == 200 }
+    expect anonymous().get("/rollforward?{winter}").status() == 401
+  })
+}
