@@ -1,12 +1,18 @@
 // The routes for the rollforward of unearned revenue.
+import csv
 import error
+import format { Flat }
 import time { YearMonth }
 import server/http { Request, Response, SignedIn }
+import server/sheets
 import server/verbs { Verbs }
-import ./rollforward { Report, report }
+import ./rollforward { Amounts, Report, Status, report }
 import ./state { Code, State, database }
 
-pub fn add_routes(edit router: http.Router<Text>) { router.read("GET /rollforward", show_report) }
+pub fn add_routes(edit router: http.Router<Text>) {
+  router.read("GET /rollforward", show_report)
+  router.read("GET /rollforward.csv", download)
+}
 
 const max_months = 120
 
@@ -31,4 +37,28 @@ fn report_on(state: State, line: Code?, months: [YearMonth]) -> Report {
 fn show_report(_: SignedIn<Text>, request: Request, query: Query) -> Response {
   months = query.months()
   database.read(request, state => http.json_of(200, report_on(state, query.line, months)))
+}
+
+data SheetRow is csv.Csv { month: YearMonth, status: Status, line: Text, amounts: Flat<Amounts> }
+
+fn download(_: SignedIn<Text>, request: Request, query: Query) -> Response {
+  months = query.months()
+  database.read(request, state => {
+    var sheet = csv.Writer.for_programs(',')
+    sheet.write_header<SheetRow>()
+    for rows in report_on(state, query.line, months).months {
+      for row in rows.lines {
+        cells = SheetRow {
+          month: rows.month,
+          status: rows.status,
+          line: row.line,
+          amounts: row.amounts,
+        }
+
+        sheet.write_record(cells) catch _ { panic("a row has only plain cells") }
+      }
+    }
+
+    sheets.download("rollforward-{query.first}-to-{query.last}.csv", sheet)
+  })
 }

@@ -1,6 +1,7 @@
 import server/scenarios { anonymous }
 import ./scenes {
-  actuary, amounts_at, cancel, close, get_report, report_rows, sell, seller, upload, with_server,
+  actuary, amounts_at, cancel, close, get_report, get_report_csv, report_rows, sell, seller, upload,
+  with_server,
 }
 
 with scenarios
@@ -57,6 +58,20 @@ test "a report has every month asked for, with its lines and their total" {
     expect amounts_at(reply, "months.1.total") == "0,32000,1200,0,30800,22800"
     expect amounts_at(get_report("{winter}&line=washers"), "months.1.total")
       == "0,12000,1200,0,10800,10800"
+  })
+}
+
+test "the CSV has a header, the report's rows and no totals" {
+  with_server(() => {
+    header = "month,status,line,opening_cents,sold_cents,earned_cents,refunded_cents,closing_cents,"
+      + "current_cents\r\n"
+    expect get_report_csv(winter).body == header
+
+    sell_in_january()
+    reply = get_report_csv(winter)
+    expect reply.header("content-type") == "text/csv; charset=utf-8"
+    expect reply.header("content-disposition").contains("rollforward-2025-12-to-2026-02.csv")
+    expect reply.body == header + winter_rows("forecast").join("\r\n") + "\r\n"
   })
 }
 
@@ -138,17 +153,20 @@ test "a bad query is refused, and so is a line that has no curve" {
       "{winter}&line=",
     ] {
       expect get_report(query).status() == 400
+      expect get_report_csv(query).status() == 400
     }
 
     for line in ["wahsers", "washer", "Washers"] {
       expect get_report("{winter}&line={line}").status() == 404
+      expect get_report_csv("{winter}&line={line}").status() == 404
     }
   })
 }
 
 test "any team may read a report, and nobody else" {
   with_server(() => {
-    for team in [actuary(), seller()] { expect team.get("/rollforward?{winter}").status() == 200 }
-    expect anonymous().get("/rollforward?{winter}").status() == 401
+    path = each("/rollforward", "/rollforward.csv")
+    for team in [actuary(), seller()] { expect team.get("{path}?{winter}").status() == 200 }
+    expect anonymous().get("{path}?{winter}").status() == 401
   })
 }

@@ -86,4 +86,13 @@ pub fn json_rows(reply: Reply, path: Str = "months") -> List<Text> {
   rows
 }
 
-pub fn report_rows(query: Str) -> List<Text> { json_rows(get_report(query)) }
+pub fn get_report_csv(query: Str) -> Reply { accountant().get("/rollforward.csv?{query}") }
+
+// The rows of a report's CSV, after its header. The JSON has to have the same ones.
+pub fn report_rows(query: Str) -> List<Text> {
+  reply = get_report_csv(query)
+  expect reply.status() == 200
+  rows = reply.body.lines()[1..].map(row => "{row}")
+  expect json_rows(get_report(query)) == rows
+  rows
+}
