@@ -21,16 +21,21 @@ pub const max_months = 1200
 
 type Points = List<Ppm> where it.size <= max_months, "can have at most 1200 months"
 
-data Upload is Json { cumulative_ppm: Points }
+pub data Upload { cumulative_ppm: Points }
+pub Upload is Json
+
+pub fn Upload.curve(self) -> Curve {
+  error.check_field(
+    "cumulative_ppm",
+    Curve.of(@cumulative_ppm),
+    "must never decrease, and must end at 1000000",
+  )
+}
+
 data CurveReply is Json { line: Text, effective: Date, cumulative_ppm: List<Ppm> }
 
 fn put_curve(by: Actuary, request: Request, line: Code, effective: Date, body: Upload) -> Response {
-  curve = error.check_field(
-    "cumulative_ppm",
-    Curve.of(body.cumulative_ppm),
-    "must never decrease, and must end at 1000000",
-  )
-
+  curve = body.curve()
   database.write(request, by.caller, (state, _) => {
     status: u16 = if state.curves.has((line, effective)) { 200 } else { 201 }
     record_curve(edit state, line, effective, curve)
@@ -38,7 +43,7 @@ fn put_curve(by: Actuary, request: Request, line: Code, effective: Date, body: U
   })
 }
 
-fn record_curve(edit state: State, line: Code, effective: Date, curve: Curve) {
+pub fn record_curve(edit state: State, line: Code, effective: Date, curve: Curve) {
   // A curve is accepted unless it would reach back to one of its line's sales or closes.
   claim succeeds == every id: Text {
     if (old state).contracts.row(id) is some(contract) and contract.line == line {

@@ -1,17 +1,21 @@
-// The routes for the rollforward of unearned revenue.
+// The routes for the rollforward of unearned revenue, and for what a refit would do to it.
 import csv
 import error
 import format { Flat }
-import time { YearMonth }
+import json { Json }
+import time { Date, YearMonth }
 import server/http { Request, Response, SignedIn }
 import server/sheets
 import server/verbs { Verbs }
+import ./access { Actuary }
+import ./curve_routes { Upload, record_curve }
 import ./rollforward { Amounts, Report, Status, report }
 import ./state { Code, State, database }
 
 pub fn add_routes(edit router: http.Router<Text>) {
   router.read("GET /rollforward", show_report)
   router.read("GET /rollforward.csv", download)
+  router.read("POST /lines/:line/curves/:effective/preview", preview_curve)
 }
 
 const max_months = 120
@@ -60,5 +64,27 @@ fn download(_: SignedIn<Text>, request: Request, query: Query) -> Response {
     }
 
     sheets.download("rollforward-{query.first}-to-{query.last}.csv", sheet)
+  })
+}
+
+data Preview is Json { before: Report, after: Report }
+
+// This makes the real upload on a copy of the books, so the two can't come to differ.
+fn preview_curve(
+  _: Actuary,
+  request: Request,
+  line: Code,
+  effective: Date,
+  query: Query,
+  body: Upload,
+) -> Response {
+  (curve, months) = (body.curve(), query.months())
+  database.read(request, state => {
+    var proposed = copy state
+
+    // allow(lost-edit): a preview is a dry run
+    record_curve(edit proposed, line, effective, curve)
+    before = report_on(state, line, months)
+    http.json_of(200, Preview { before, after: report_on(proposed, line, months) })
   })
 }

@@ -1,7 +1,7 @@
-import server/scenarios { anonymous }
+import server/scenarios { anonymous, set_disk_fault }
 import ./scenes {
-  actuary, amounts_at, cancel, close, get_report, get_report_csv, report_rows, sell, seller, upload,
-  with_server,
+  accountant, actuary, amounts_at, cancel, close, curve_body, expect_refusal, json_rows, preview,
+  get_report, get_report_csv, report_rows, sell, seller, upload, with_server,
 }
 
 with scenarios
@@ -28,6 +28,7 @@ fn report_late() {
 const faster_fridges = [100_000, 300_000, 500_000, 800_000, 1_000_000]
 
 const winter = "first=2025-12&last=2026-02"
+const spring = "first=2026-03&last=2026-07"
 
 fn winter_rows(status: Str) -> List<Text> {
   [
@@ -99,10 +100,9 @@ test "the closes give what was forecast, and a later cancellation takes back wha
   with_server(() => {
     report_late()
     _ = upload("fridges", "2026-04-10", faster_fridges)
-    forecast = report_rows("first=2026-03&last=2026-07")
+    forecast = report_rows(spring)
     for month in 3..=7 { _ = close("2026-0{month}") }
-    expect report_rows("first=2026-03&last=2026-07")
-      == forecast.map(row => row.replace("forecast", "closed"))
+    expect report_rows(spring) == forecast.map(row => row.replace("forecast", "closed"))
 
     expect cancel("F-1", "2026-07-20").int_at("cancellation.refund_cents") == 14_000
     expect report_rows("first=2026-06&last=2026-09") == [
@@ -154,11 +154,13 @@ test "a bad query is refused, and so is a line that has no curve" {
     ] {
       expect get_report(query).status() == 400
       expect get_report_csv(query).status() == 400
+      expect preview("fridges", "2026-04-10", faster_fridges, query).status() == 400
     }
 
     for line in ["wahsers", "washer", "Washers"] {
       expect get_report("{winter}&line={line}").status() == 404
       expect get_report_csv("{winter}&line={line}").status() == 404
+      expect preview(line, "2026-04-10", faster_fridges, winter).status() == 404
     }
   })
 }
@@ -168,5 +170,91 @@ test "any team may read a report, and nobody else" {
     path = each("/rollforward", "/rollforward.csv")
     for team in [actuary(), seller()] { expect team.get("{path}?{winter}").status() == 200 }
     expect anonymous().get("{path}?{winter}").status() == 401
+  })
+}
+
+test "a preview shows what the upload then gives, and changes nothing" {
+  with_server(() => {
+    report_late()
+    set_disk_fault(:full, optional: true)  // A preview has nothing to save.
+    reply = preview("fridges", "2026-04-10", faster_fridges, spring)
+    set_disk_fault(:ok)
+
+    expect reply.status() == 200
+    expect json_rows(reply, "before.months") == [
+      "2026-03,forecast,fridges,19000,0,1000,0,18000,12000",
+      "2026-04,forecast,fridges,18000,0,1000,0,17000,12000",
+      "2026-05,forecast,fridges,17000,0,1000,0,16000,12000",
+      "2026-06,forecast,fridges,16000,0,1000,0,15000,12000",
+      "2026-07,forecast,fridges,15000,0,1000,0,14000,12000",
+    ]
+    expect json_rows(reply, "after.months") == [
+      "2026-03,forecast,fridges,19000,0,1000,0,18000,12000",
+      "2026-04,forecast,fridges,18000,0,5142,0,12858,12858",
+      "2026-05,forecast,fridges,12858,0,7715,0,5143,5143",
+      "2026-06,forecast,fridges,5143,0,5143,0,0,0",
+    ]
+
+    expect actuary().get("/lines/fridges/curves").int_at("curves.size") == 1
+    expect get_report("{spring}&line=fridges").body == reply.json_at("before")
+    expect upload("fridges", "2026-04-10", faster_fridges).status() == 201
+    expect get_report("{spring}&line=fridges").body == reply.json_at("after")
+  })
+}
+
+test "a previewed curve replaces the one with its date, and leaves the line's others" {
+  with_server(() => {
+    report_late()
+    _ = upload("fridges", "2026-04-10", [1_000_000])
+    _ = upload("fridges", "2026-06-01", [0, 0, 0, 0, 0, 1_000_000])
+    reply = preview("fridges", "2026-04-10", faster_fridges, "{spring}&line=washers")
+    expect json_rows(reply, "before.months")[1..]
+      == ["2026-04,forecast,fridges,18000,0,18000,0,0,0"]
+    expect json_rows(reply, "after.months")[3..] == [
+      "2026-06,forecast,fridges,5143,0,0,0,5143,5143",
+      "2026-07,forecast,fridges,5143,0,5143,0,0,0",
+    ]
+
+    expect upload("fridges", "2026-04-10", faster_fridges).status() == 200
+    expect get_report("{spring}&line=fridges").body == reply.json_at("after")
+  })
+}
+
+test "a preview is refused as its upload would be" {
+  with_server(() => {
+    report_late()
+    for month in 3..=7 { _ = close("2026-0{month}") }
+    autumn = "first=2026-08&last=2026-12"
+    expect_refusal(preview("fridges", "2026-07-01", faster_fridges, autumn), 409, "month_closed")
+    expect_refusal(preview("fridges", "2026-01-15", faster_fridges, autumn), 409, "already_sold")
+    expect preview("frigdes", "2026-09-01", faster_fridges, autumn).status() == 404
+
+    refused: List<(Text, Text, List<Int>, Int)> = [
+      ("fridges", "2026-07-01", faster_fridges, 409),
+      ("fridges", "2026-01-15", faster_fridges, 409),
+      ("fridges", "2026-09-01", [500_000, 400_000, 1_000_000], 400),
+      ("fridges", "2026-09-01", List.filled(1201, 1_000_000), 400),
+      ("frigdes", "2026-09-01", [], 400),
+      ("fridges", "2026-09-31", faster_fridges, 404),
+      ("-fridges", "2026-09-01", faster_fridges, 404),
+    ]
+
+    for (line, effective, points, status) in refused {
+      reply = preview(line, effective, points, autumn)
+      expect reply.status() == status
+      expect reply.body == upload(line, effective, points).body
+    }
+  })
+}
+
+test "only an actuary may preview a curve" {
+  with_server(() => {
+    sell_in_january()
+    (path, body) = ("/lines/fridges/curves/2026-09-01/preview?{spring}", curve_body(faster_fridges))
+    for team in [accountant(), seller()] {
+      expect_refusal(team.post(path, body), 403, "other_team")
+    }
+
+    expect anonymous().post(path, body).status() == 401
   })
 }

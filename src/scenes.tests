@@ -21,9 +21,14 @@ pub fn actuary() -> TestClient { client("ann", "token-of-the-actuary") }
 pub fn seller() -> TestClient { client("sam", "token-of-the-seller") }
 pub fn accountant() -> TestClient { client("fay", "token-of-the-accountant") }
 
+pub fn curve_body(points: [Int]) -> Text { json.object().put("cumulative_ppm", points).finish() }
+
 pub fn upload(line: Str, effective: Str, points: [Int]) -> Reply {
-  body = json.object().put("cumulative_ppm", points).finish()
-  actuary().put("/lines/{line}/curves/{effective}", body)
+  actuary().put("/lines/{line}/curves/{effective}", curve_body(points))
+}
+
+pub fn preview(line: Str, effective: Str, points: [Int], query: Str) -> Reply {
+  actuary().post("/lines/{line}/curves/{effective}/preview?{query}", curve_body(points))
 }
 
 pub fn sell(id: Str, line: Str, price: Int, sold_on: Str) -> Reply {
