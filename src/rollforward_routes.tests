@@ -1,7 +1,9 @@
-import server/scenarios { anonymous, set_disk_fault }
+import tasks
+import server/scenarios { anonymous, kill, set_disk_fault, start, wait }
 import ./scenes {
-  accountant, actuary, amounts_at, cancel, close, curve_body, expect_refusal, json_rows, preview,
-  get_report, get_report_csv, report_rows, sell, seller, upload, with_server,
+  accountant, actuary, amounts_at, cancel, close, earned_by_month, start_close, curve_body,
+  expect_refusal, json_rows, preview, get_report, get_report_csv, report_rows, sell, seller, upload,
+  with_server,
 }
 
 with scenarios
@@ -109,6 +111,59 @@ test "the closes give what was forecast, and a later cancellation takes back wha
       "2026-06,closed,fridges,5143,0,5143,0,0,0",
       "2026-08,forecast,fridges,0,0,-14000,14000,0,0",
     ]
+  })
+}
+
+fn posted_in_march() -> Int {
+  ["F-1", "W-1", "W-2"].count(id => earned_by_month(id).contains("2026-03"))
+}
+
+fn is_march_closed() -> Bool {
+  accountant().get("/months/2026-03").text_at("status") == "closed"
+}
+
+test "a month that's being closed is a forecast with its final amounts, even across a restart" {
+  with_server(() => {
+    report_late()
+    _ = upload("fridges", "2026-04-10", faster_fridges)
+    kill()
+    start(["CLOSE_BATCH=1"])
+    set_disk_fault(:slow(200ms))
+    _ = start_close("2026-03")
+
+    restart_at = each(1, 2)
+    var stages = Set<Int>()
+    loop {
+      reply = get_report("first=2026-02&last=2026-03")
+      expect amounts_at(reply, "months.1.total") == "26200,9999,1399,10800,24000,18000"
+      expect reply.text_at("months.0.status") == "closed"
+      if is_march_closed() { break }
+
+      expect reply.text_at("months.1.status") == "forecast"
+      posted = posted_in_march()
+      if posted == restart_at and not stages.has(posted) {
+        kill()
+        start(["CLOSE_BATCH=1"])
+      }
+
+      stages.add(posted)
+      wait(50ms)
+    }
+
+    expect stages == Set.of([0, 1, 2, 3])
+    expect statuses("first=2026-03&last=2026-04") == ["closed", "forecast"]
+    expect amounts_at(get_report(spring), "months.0.total") == "26200,9999,1399,10800,24000,18000"
+  })
+}
+
+test "no month is closed until the first close has finished" {
+  with_server(() => {
+    sell_in_january()
+    set_disk_fault(:slow(200ms))
+    _ = start_close("2026-01")
+    expect statuses(winter) == ["forecast", "forecast", "forecast"]
+    _ = close("2026-01")
+    expect statuses(winter) == ["closed", "closed", "forecast"]
   })
 }
 
@@ -256,5 +311,28 @@ test "only an actuary may preview a curve" {
     }
 
     expect anonymous().post(path, body).status() == 401
+  })
+}
+
+fn preview_amounts() -> Text {
+  preview("fridges", "2026-04-10", faster_fridges, spring).body.replace("closed", "forecast")
+}
+
+test "a preview that races a close and a sale shows the books at one moment" {
+  with_server(() => {
+    close_through_february()
+    unsold = preview_amounts()
+    (during, _, _) = simulate(
+      only: [],
+      () => tasks.all(
+        () => preview_amounts(),
+        () => sell("F-2", "fridges", 5000, "2026-04-01"),
+        () => start_close("2026-03"),
+      ),
+    )
+
+    sold = preview_amounts()
+    expect sold != unsold
+    expect during == unsold or during == sold
   })
 }
