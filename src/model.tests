@@ -2,7 +2,10 @@
 // has a calendar of its own.
 import random
 import server/scenarios { kill, power_loss, set_disk_fault, start }
-import ./scenes { accountant, cancel, close, schedule_rows, sell, start_close, upload, with_server }
+import ./scenes {
+  accountant, cancel, close, json_rows, preview, report_rows, schedule_rows, sell, start_close,
+  upload, with_server,
+}
 
 with scenarios
 
@@ -45,8 +48,16 @@ fn Policy.age_on(self, day: Day) -> Int {
   age
 }
 
+data Posting { line: Text, earned: Int, refunded: Int }
+
 // A month's figures, as of the moment when its close began.
-data Figures { month: Int, rows: List<Text> = [], earned: Int = 0, refunded: Int = 0 }
+data Figures {
+  month: Int,
+  rows: List<Text> = [],
+  postings: List<Posting> = [],
+  earned: Int = 0,
+  refunded: Int = 0,
+}
 
 // Waits for the month's close to finish, and compares all that it reports.
 fn Figures.compare(self) {
@@ -108,11 +119,22 @@ fn Books.upload(edit self, fit: Fit) {
     policy.fit.line != fit.line or (is_open and policy.sold < fit.effective)
   })
 
+  has_curve = @fits.any(other => other.line == fit.line)
+  (first, last) = (fit.effective.0 - 1, fit.effective.0 + 3)
+  previewed = preview(fit.line, show(fit.effective), fit.points, span(first, last))
+  expect previewed.status() == if not has_curve { 404 } else if is_allowed { 200 } else { 409 }
+
   status = upload(fit.line, show(fit.effective), fit.points).status()
   expect if is_allowed { status is 200 | 201 } else { status == 409 }
-  if is_allowed {
-    @fits.retain(other => other.line != fit.line or other.effective != fit.effective)
-    @fits.push(fit)
+  if not is_allowed { return }
+
+  before = @rollforward([fit.line], first, last)
+  @fits.retain(other => other.line != fit.line or other.effective != fit.effective)
+  @fits.push(fit)
+  if has_curve {
+    expect without_status(json_rows(previewed, "before.months")) == before
+    expect without_status(json_rows(previewed, "after.months"))
+      == @rollforward([fit.line], first, last)
   }
 }
 
@@ -152,11 +174,7 @@ fn Books.cancel(edit self, at: Int, day: Day) {
   policy.last_month = last_month
 }
 
-// The model closes a month all at once, while the server's close goes on under the steps that
-// follow.
-fn Books.begin_close(edit self) {
-  if @closes.last() is some(latest) { latest.compare() }
-
+fn Books.close_next_month(edit self) {
   month = @next_to_close()
   var figures = Figures { month }
   for at in 0..@policies.size {
@@ -173,13 +191,79 @@ fn Books.begin_close(edit self) {
     amounts = [policy.price, total - policy.total, refund, total, policy.price - total - refund]
     cells = amounts.map(cents => "{cents}").join(",")
     figures.rows.push("{show_month(month)},{policy.id},{policy.fit.line},{cells}")
+    figures.postings.push(Posting {
+      line: policy.fit.line,
+      earned: total - policy.total,
+      refunded: refund,
+    })
+
     figures.earned += total - policy.total
     figures.refunded += refund
     @policies[at].total = total
   }
 
-  expect start_close(show_month(month)).status() == 202
   @closes.push(figures)
+}
+
+// The model closes a month all at once, while the server's close goes on under the steps that
+// follow.
+fn Books.begin_close(edit self) {
+  if @closes.last() is some(latest) { latest.compare() }
+
+  month = @next_to_close()
+  @close_next_month()
+  expect start_close(show_month(month)).status() == 202
+  @compare_rollforward(month - 2, month + 3)
+}
+
+// What the line's contracts would earn in the year after `month`, had nothing happened since.
+fn Books.current(self, line: Str, month: Int) -> Int {
+  then = Books { fits: @fits.filter(fit => fit.effective.0 <= month) }
+  @policies
+    .filter(policy => policy.fit.line == line and policy.first_month <= month)
+    .filter(policy => not (policy.last_month is some(last) and last <= month))
+    .sum(policy => then.earned(policy, month + 12) - then.earned(policy, month))
+}
+
+// Forecasts by closing the months in a copy of the books, and keeps a running balance from the
+// first close.
+fn Books.rollforward(self, names: [Str], first: Int, last: Int) -> List<Text> {
+  if @policies.is_empty() { return [] }
+  var future = copy self, rows = List<Text>(), balances = Map<Text, Int>()
+  while future.next_to_close() <= last { future.close_next_month() }
+  for figures in future.closes {
+    month = figures.month
+    for line in names {
+      opening = balances.get(line) else 0
+      sold = @policies
+        .filter(policy => policy.fit.line == line and policy.first_month == month)
+        .sum(policy => policy.price)
+      postings = figures.postings.filter(posting => posting.line == line)
+      (earned, refunded) = (postings.sum(one => one.earned), postings.sum(one => one.refunded))
+      closing = opening + sold - earned - refunded
+      balances[line] = closing
+      if month < first or month > last { continue }
+
+      amounts = [opening, sold, earned, refunded, closing, @current(line, month)]
+      expect 0 <= amounts[5] <= closing
+      if amounts.any(cents => cents != 0) {
+        rows.push("{show_month(month)},{line},{amounts.map(cents => "{cents}").join(",")}")
+      }
+    }
+  }
+
+  rows
+}
+
+fn span(first: Int, last: Int) -> Text { "first={show_month(first)}&last={show_month(last)}" }
+
+// The model doesn't know when the server's close finishes.
+fn without_status(rows: [Text]) -> List<Text> {
+  rows.map(row => row.replace(",closed,", ",").replace(",forecast,", ","))
+}
+
+fn Books.compare_rollforward(self, first: Int, last: Int) {
+  expect without_status(report_rows(span(first, last))) == @rollforward(lines, first, last)
 }
 
 fn Books.restart(edit self, cuts_power: Bool) {
@@ -241,10 +325,16 @@ fn run_books(seed: u64, year: Int) -> Books {
   books.upload(Fit { line: "fans", effective: opening, points: any_points(edit rng) })
   books.sell("M", "fans", 1000, opening)
   while books.next_to_close() < opening.0 + 6 { books.take_any_step(edit rng) }
+
+  // Nothing more is recorded, so the closes have to give what's forecast now.
+  whole_time = span(opening.0 - 12, opening.0 + 36)
+  forecast = report_rows(whole_time)
   while books.is_unfinished() { books.begin_close() }
   books.begin_close()  // This one has to be empty.
 
   for figures in books.closes { figures.compare() }
+  books.compare_rollforward(opening.0 - 12, opening.0 + 36)
+  expect report_rows(whole_time) == forecast.map(row => row.replace(",forecast,", ",closed,"))
   expect books.closes.sum(figures => figures.earned + figures.refunded)
     == books.policies.sum(policy => policy.price)
   for policy in books.policies {
