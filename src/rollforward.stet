@@ -4,9 +4,9 @@
 // has posted. So a month is worked out the same way before, during and after its close.
 import format { Flat }
 import json { Json }
-import time { YearMonth }
+import time { Date, YearMonth }
 import ./contract { Contract }
-import ./earning { Standing }
+import ./earning { Refit, Standing }
 import ./state { State }
 
 // One month's amounts, for a contract, a line or all of the lines.
@@ -61,9 +61,16 @@ fn contract_amounts(contract: Contract, month: YearMonth, standing: Standing) ->
 fn line_amounts(state: State, line: Text, months: [YearMonth]) -> List<Amounts> {
   var sums = List.filled(months.size, Amounts {})
   last = months.last() else return sums
+
+  // In order of sale, contracts with the same curve come together, and share one lookup of refits.
+  var refits = List<Refit>(), refits_follow: Date? = none
   for id in state.contracts.all_by(it => it.sold_in_line).under(line).keys() {
     contract = state.contracts.get(id) else panic("the walk just found it")
-    refits = state.refits(line, contract.curve_effective, last)
+    if refits_follow != contract.curve_effective {
+      refits = state.refits(line, contract.curve_effective, last)
+      refits_follow = contract.curve_effective
+    }
+
     for at, standing in contract.sale.standings(months, refits) {
       sums[at] = sums[at].plus(contract_amounts(contract, months[at], standing))
     }
