@@ -122,16 +122,68 @@ pub fn Sale.earned_through(self, month: YearMonth, refits: [Refit]) -> Cents {
 // later refit comes.
 pub data Standing { entering: Cents, leaving: Cents, year_later: Cents }
 
+pub spec fn Sale.stands_at(self, standing: Standing, month: YearMonth, refits: [Refit]) -> Bool {
+  standing.entering == @earned_at(@age_entering(month), refits)
+    and standing.leaving == @earned_at(@age_leaving(month), refits)
+    and standing.year_later == @earned_at(@age_leaving(month) + 12, refits)
+}
+
+pub spec fn refits_through(refits: [Refit], month: YearMonth) -> [Refit] {
+  refits.filter(refit => refit.month <= month)
+}
+
+proof fn refits_so_far(refits: [Refit], taken: Size, month: YearMonth) {
+  require taken <= refits.size
+  require every i in 0..refits.size { (refits[i].month <= month) == (i < taken) }
+
+  claim identical(refits_through(refits, month), refits[..taken])
+
+  filter_all(refits[..taken], refit => refit.month <= month)
+  filter_none(refits[taken..], refit => refit.month <= month)
+  filter_join(refits[..taken], refits[taken..], refit => refit.month <= month)
+}
+
+// Whether `refits` leave the contract on `curve`, which it took up at `start` with `earned`.
+spec fn Sale.is_earning_along(
+  self,
+  curve: Curve,
+  start: Size,
+  earned: Cents,
+  refits: [Refit],
+) -> Bool {
+  earned <= @price
+    and start == (if refits.last() is some(latest) { @age_entering(latest.month) } else { 0 })
+    and every age: Size {
+      if age >= start {
+        @earned_at(age, refits) == earned_along(curve, @price, start, earned, age)
+      }
+    }
+}
+
 // How the contract stands in each of `months`, unless it's canceled. This takes up each refit once,
 // where `earned_through` would go through them all again for every month.
 pub fn Sale.standings(self, months: [YearMonth], refits: [Refit]) -> List<Standing> {
   require every i in 1..months.size { months[i - 1] <= months[i] }
   require every i in 1..refits.size { refits[i - 1].month <= refits[i].month }
 
+  claim result.size == months.size
+  claim every at, month in months { @stands_at(result[at], month, refits_through(refits, month)) }
+
   var standings = List<Standing>()
   var current = @curve, start: Size = 0, earned: Cents = 0, taken: Size = 0
-  for month in months {
+  for done, month in months {
+    invariant standings.size == done and taken <= refits.size
+    invariant every at in 0..done {
+      @stands_at(standings[at], months[at], refits_through(refits, months[at]))
+    }
+
+    invariant if done < months.size and taken > 0 { refits[taken - 1].month <= months[done] }
+    invariant @is_earning_along(current, start, earned, refits[..taken])
+
     while taken < refits.size and refits[taken].month <= month {
+      invariant taken <= refits.size and if taken > 0 { refits[taken - 1].month <= month }
+      invariant @is_earning_along(current, start, earned, refits[..taken])
+
       next_start = @age_entering(refits[taken].month)
       earned = earned_along(current, @price, start, earned, next_start)
       start = next_start
@@ -139,6 +191,7 @@ pub fn Sale.standings(self, months: [YearMonth], refits: [Refit]) -> List<Standi
       taken += 1
     }
 
+    proof refits_so_far(refits, taken, month)
     age = @age_leaving(month)
     standings.push(Standing {
       entering: earned_along(current, @price, start, earned, @age_entering(month)),
