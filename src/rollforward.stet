@@ -6,7 +6,13 @@ import format { Flat }
 import json { Json }
 import time { Date, YearMonth }
 import ./contract { Contract }
-import ./earning { Refit, Standing }
+import ./earning { Refit, Standing, refits_through }
+import ./proofs/amounts {
+  Column, adds_up_to_line, amount_due, one_more_contract, earlier_refits, line_due, sum_due,
+}
+import ./proofs/figures { terms_of }
+import ./proofs/progress { has_right_figures, is_right, place_in }
+import ./proofs/refits { refits_among }
 import ./state { State }
 
 // One month's amounts, for a contract, a line or all of the lines.
@@ -19,7 +25,20 @@ pub data Amounts {
   current_cents: Int = 0,
 }
 
+spec fn Amounts.at(self, column: Column) -> Int {
+  match column {
+    :opening => @opening_cents
+    :sold => @sold_cents
+    :earned => @earned_cents
+    :refunded => @refunded_cents
+    :closing => @closing_cents
+    :current => @current_cents
+  }
+}
+
 fn Amounts.plus(self, other: Amounts) -> Amounts {
+  claim every column: Column { result.at(column) == @at(column) + other.at(column) }
+
   Amounts {
     opening_cents: @opening_cents + other.opening_cents,
     sold_cents: @sold_cents + other.sold_cents,
@@ -57,25 +76,94 @@ fn contract_amounts(contract: Contract, month: YearMonth, standing: Standing) ->
   }
 }
 
+proof fn gives_amounts_due(
+  state: State,
+  id: Text,
+  contract: Contract,
+  month: YearMonth,
+  last: YearMonth,
+  standing: Standing,
+) {
+  require identical(state.contracts.row(id), some(contract)), month <= last
+  require contract.sale.stands_at(
+    standing,
+    month,
+    refits_through(terms_of(contract).refits(state.curves.entries(), last), month),
+  )
+
+  claim if has_right_figures(state) {
+    every column: Column {
+      contract_amounts(contract, month, standing).at(column)
+        == amount_due(state, contract.line, id, month, column)
+    }
+  }
+
+  earlier_refits(state.curves.entries(), contract.line, contract.curve_effective, month, last)
+  prove if has_right_figures(state) {
+    is_right(id, contract, state.curves.entries(), place_in(state))
+  }
+}
+
 // The line's amounts in each of `months`.
 fn line_amounts(state: State, line: Text, months: [YearMonth]) -> List<Amounts> {
+  require every i in 1..months.size { months[i - 1] <= months[i] }
+
+  claim result.size == months.size
+  claim if has_right_figures(state) {
+    every at, month in months {
+      every column: Column {
+        result[at].at(column) == line_due(state, line, month, column)
+      }
+    }
+  }
+
   var sums = List.filled(months.size, Amounts {})
   last = months.last() else return sums
 
   // In order of sale, contracts with the same curve come together, and share one lookup of refits.
+  ids = state.sales_in(line)
   var refits = List<Refit>(), refits_follow: Date? = none
-  for id in state.contracts.all_by(it => it.sold_in_line).under(line).keys() {
+  for done, id in ids {
+    invariant sums.size == months.size
+    invariant if refits_follow is some(effective) {
+      identical(refits, refits_among(state.curves.entries(), line, effective, last))
+    }
+
+    invariant if has_right_figures(state) {
+      every at, month in months {
+        every column: Column {
+          sums[at].at(column) == sum_due(state, line, ids[..done], month, column)
+        }
+      }
+    }
+
     contract = state.contracts.get(id) else panic("the walk just found it")
     if refits_follow != contract.curve_effective {
       refits = state.refits(line, contract.curve_effective, last)
       refits_follow = contract.curve_effective
     }
 
+    spec earlier = sums
     for at, standing in contract.sale.standings(months, refits) {
+      invariant sums.size == months.size
+      invariant if has_right_figures(state) {
+        every i, month in months {
+          every column: Column {
+            sums[i].at(column)
+              == earlier[i].at(column)
+                + if i < at { amount_due(state, line, id, month, column) } else { 0 }
+          }
+        }
+      }
+
+      proof gives_amounts_due(state, id, contract, months[at], last, standing)
       sums[at] = sums[at].plus(contract_amounts(contract, months[at], standing))
     }
+
+    proof one_more_contract(state, line, ids, done)
   }
 
+  proof adds_up_to_line(state, line, ids)
   sums
 }
 

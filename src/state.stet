@@ -111,6 +111,36 @@ spec fn State.sale_date(self, id: Text, line: Text) -> Date? {
   if contract.line == line { contract.sale.sold_on } else { none }
 }
 
+// The ids of the line's contracts, in order of sale.
+pub fn State.sales_in(self, line: Text) -> List<Text> {
+  claim every id in result {
+    @contracts.row(id) is some(contract) and contract.line == line
+  }
+
+  claim every id: Text {
+    if @contracts.row(id) is some(contract) and contract.line == line { result.has(id) }
+  }
+
+  claim result.all_distinct(id => id)
+
+  sales = @contracts.all_by(it => it.sold_in_line).under(line)
+  prove every id: Text {
+    if @contracts.row(id) is some(contract) and contract.line == line { sales.rows_left().has(id) }
+  }
+
+  ids = sales.keys()
+  prove every id in ids {
+    @contracts.row(id) is some(contract) and contract.line == line
+  }
+
+  prove every id: Text {
+    if @contracts.row(id) is some(contract) and contract.line == line { ids.has(id) }
+  }
+
+  // A proof doesn't know that this index has each contract only once, but does know that of a Set.
+  Set.of(ids).keys()
+}
+
 fn State.last_sale(self, line: Text) -> Date? {
   claim result is none or any id: Text { @sale_date(id, line) == result }
   claim every id: Text {
