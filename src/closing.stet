@@ -6,6 +6,7 @@
 // be dated in one. proofs/reruns.stet proves that.
 import error
 import time { YearMonth }
+import ./proofs/balances { keeps_every_month }
 import ./proofs/books { has_totals, stored_totals, totals_add_up }
 import ./proofs/progress {
   batch_keeps_figures, beginning_keeps_figures, has_right_figures, has_taken_in, is_after,
@@ -31,6 +32,7 @@ pub fn begin(edit state: State, month: YearMonth, now: Moment) {
 
   claim if has_right_figures(old state) { has_right_figures(state) }
   claim keeps_entries_due(old state, state)
+  claim keeps_every_month(old state, state)
 
   if state.closes.has(month) { return }
 
@@ -96,6 +98,7 @@ pub fn advance(edit state: State, month: YearMonth, batch_size: BatchSize) {
 
   claim if has_right_figures(old state) { has_right_figures(state) }
   claim keeps_entries_due(old state, state)
+  claim keeps_every_month(old state, state)
   claim if totals_add_up(old state) { totals_add_up(state) }
 
   var close = state.closes.get(month) else panic("a close that's due is there")

@@ -8,6 +8,7 @@ import ./access { Seller }
 import ./contract { Amount, CancelError, Contract }
 import ./earning { Cents, Sale }
 import ./paging { Paging }
+import ./proofs/balances { keeps_begun_months }
 import ./proofs/progress { cancellation_keeps_figures, has_right_figures, sale_keeps_figures }
 import ./proofs/reruns { keeps_entries_due }
 import ./state { Code, State, database }
@@ -86,6 +87,7 @@ fn record_sale(edit state: State, new: NewContract) -> Contract {
 
   claim if has_right_figures(old state) { has_right_figures(state) }
   claim keeps_entries_due(old state, state)
+  claim keeps_begun_months(old state, state)
 
   if state.contracts.has(new.id) { fail error.conflict("that id is in use", code: "id_taken") }
   (effective, curve) = state.curve_in_force(new.line, new.sold_on)
@@ -153,6 +155,7 @@ fn record_cancellation(edit state: State, id: Code, date: Date, now: Moment) -> 
 
   claim if has_right_figures(old state) { has_right_figures(state) }
   claim keeps_entries_due(old state, state)
+  claim keeps_begun_months(old state, state)
 
   var contract = error.found(state.contracts.get(id))
   spec uncanceled = contract

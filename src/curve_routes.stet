@@ -7,6 +7,7 @@ import server/verbs { Verbs }
 import ./access { Actuary }
 import ./curve { Curve, Ppm }
 import ./paging { Paging }
+import ./proofs/balances { curve_keeps_amounts, keeps_begun_months }
 import ./proofs/progress { curve_keeps_figures, has_right_figures }
 import ./proofs/reruns { curve_keeps_entries, keeps_entries_due }
 import ./state { Code, State, database }
@@ -54,6 +55,7 @@ pub fn record_curve(edit state: State, line: Code, effective: Date, curve: Curve
   claim if succeeds { state.curves.row((line, effective)) == some(curve) }
   claim if has_right_figures(old state) { has_right_figures(state) }
   claim keeps_entries_due(old state, state)
+  claim keeps_begun_months(old state, state)
 
   if state.has_sale_since(line, effective) {
     fail error.conflict(
@@ -69,6 +71,7 @@ pub fn record_curve(edit state: State, line: Code, effective: Date, curve: Curve
   state.curves.put((line, effective), curve)
   proof curve_keeps_figures(old state, state, line, effective)
   proof curve_keeps_entries(old state, state, line, effective)
+  proof curve_keeps_amounts(old state, state, line, effective)
 }
 
 data CurvesReply is Json { curves: List<CurveReply>, next: Text? }

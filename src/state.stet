@@ -6,6 +6,7 @@ import ./access { Team }
 import ./contract { Contract }
 import ./curve { Curve }
 import ./earning { Refit }
+import ./proofs/balances { keeps_begun_months }
 import ./proofs/books { has_curves_in_force, totals_add_up }
 import ./proofs/progress { has_right_figures }
 import ./proofs/refits { CurveRow, are_the_refit_rows, is_in_order, is_refit, refits_among }
@@ -413,6 +414,7 @@ pub State is saved_state.Stored {
       proved require if totals_add_up(before) { totals_add_up(after) }
       proved require if has_right_figures(before) { has_right_figures(after) }
       proved require keeps_entries_due(before, after)
+      proved require keeps_begun_months(before, after)
     }
   }
 }

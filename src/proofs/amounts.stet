@@ -63,7 +63,7 @@ pub spec fn line_due(state: State, line: Text, month: YearMonth, column: Column)
 }
 
 // A sum is the same over any two lists that each have all of the ids that count, once.
-proof fn same_sum(left: [Text], right: [Text], amount: fn(Text) -> Int) {
+pub proof fn same_sum(left: [Text], right: [Text], amount: fn(Text) -> Int) {
   require left.all_distinct(id => id), right.all_distinct(id => id)
   require every id in left { amount(id) == 0 or right.has(id) }
   require every id in right { amount(id) == 0 or left.has(id) }

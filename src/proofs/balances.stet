@@ -1,12 +1,12 @@
 // Rules 7 to 9 of NOTES.md, for the amounts that rollforward.stet is proved to give.
-import time { YearMonth }
+import time { Date, YearMonth }
 import ../earning { earnings_never_fall }
 import ../state { State }
-import ./amounts { Column, amount_due, amount_for, contract_ids, line_due, sum_due }
+import ./amounts { Column, amount_due, amount_for, contract_ids, line_due, same_sum, sum_due }
 import ./books { earned_in, refunded_in }
 import ./cents { close_leaves_none_out, is_closed }
 import ./figures { Terms, months_join, only_cancellations_reverse, terms_of }
-import ./progress { has_right_figures, is_right, place_in }
+import ./progress { has_right_figures, is_right, place_in, refits_stay }
 import ./refits { CurveRow }
 
 spec fn is_balanced(amount: fn(Column) -> Int) -> Bool {
@@ -98,6 +98,73 @@ pub proof fn closed_row_is_its_schedule(state: State, line: Text, month: YearMon
       if contract.cancellation?.booked_in != month {
         only_cancellations_reverse(terms_of(contract), state.curves.entries(), month)
       }
+    }
+  }
+}
+
+pub spec fn has_same_amounts(before: State, after: State, month: YearMonth) -> Bool {
+  every line: Text {
+    every id: Text {
+      every column: Column {
+        amount_due(after, line, id, month, column) == amount_due(before, line, id, month, column)
+      }
+    }
+  }
+}
+
+// `State.rules` has this proved of every change. With `keeps_entries_due`, by which no month opens
+// again, it holds across any number of them.
+pub spec fn keeps_begun_months(before: State, after: State) -> Bool {
+  every month: YearMonth {
+    before.is_open(month) or has_same_amounts(before, after, month)
+  }
+}
+
+// Each step of a close is proved to do this. So when a month is closed with nothing more recorded,
+// its schedule is what was forecast.
+pub spec fn keeps_every_month(before: State, after: State) -> Bool {
+  every month: YearMonth { has_same_amounts(before, after, month) }
+}
+
+// That's so even if one has contracts that the other doesn't.
+pub proof fn same_amounts_give_the_same_row(
+  before: State,
+  after: State,
+  line: Text,
+  month: YearMonth,
+  column: Column,
+) {
+  require has_same_amounts(before, after, month)
+
+  claim line_due(after, line, month, column) == line_due(before, line, month, column)
+
+  same_sum(
+    contract_ids(after),
+    contract_ids(before),
+    id => amount_due(before, line, id, month, column),
+  )
+}
+
+pub proof fn curve_keeps_amounts(before: State, after: State, line: Text, effective: Date) {
+  require identical(after, State { ..before, curves: after.curves })
+  require after.curves.differs_only_at(before.curves, (line, effective))
+  require before.is_open(effective.year_month())
+    or every id: Text { before.contracts.row(id)?.line != line }
+
+  claim keeps_begun_months(before, after)
+
+  prove every month: YearMonth {
+    every id: Text {
+      if not before.is_open(month) and before.contracts.row(id) is some(contract) {
+        identical(
+          terms_of(contract).refits(after.curves.entries(), month),
+          terms_of(contract).refits(before.curves.entries(), month),
+        )
+      }
+    }
+  } by {
+    if before.contracts.row(id) is some(contract) {
+      refits_stay(before, after, (line, effective), contract.line, contract.curve_effective, month)
     }
   }
 }
