@@ -172,7 +172,43 @@ pub data LineRow { line: Text, amounts: Flat<Amounts> }
 pub data MonthRows { month: YearMonth, status: Status, lines: List<LineRow>, total: Amounts }
 pub data Report is Json { months: List<MonthRows> }
 
+// Whether `rows` has what's due for each of `lines` that has anything to show, and their total.
+spec fn MonthRows.shows(self, state: State, lines: [Text]) -> Bool {
+  identical(
+    @lines.map(row => row.line),
+    lines.filter(line => has_something_to_show(state, line, @month)),
+  )
+    and every column: Column {
+      @total.at(column) == lines.sum(line => line_due(state, line, @month, column))
+        and every row in @lines {
+          row.amounts.value.at(column) == line_due(state, row.line, @month, column)
+        }
+    }
+}
+
+spec fn has_something_to_show(state: State, line: Text, month: YearMonth) -> Bool {
+  any column: Column { line_due(state, line, month, column) != 0 }
+}
+
+fn MonthRows.add(edit self, line: Text, amounts: Amounts) {
+  if amounts == Amounts {} { return }
+  @lines.push(LineRow { line, amounts: Flat(amounts) })
+  @total = @total.plus(amounts)
+}
+
 pub fn report(state: State, lines: [Text], months: [YearMonth]) -> Report {
+  require every i in 1..months.size { months[i - 1] <= months[i] }
+
+  claim result.months.size == months.size
+  claim every at, rows in result.months {
+    rows.month == months[at]
+      and (rows.status is :closed) == state.has_finished_close_since(rows.month)
+  }
+
+  claim if has_right_figures(state) {
+    every rows in result.months { rows.shows(state, lines) }
+  }
+
   var rows = months.map(month => MonthRows {
     month,
     status: if state.has_finished_close_since(month) { :closed } else { :forecast },
@@ -180,11 +216,19 @@ pub fn report(state: State, lines: [Text], months: [YearMonth]) -> Report {
     total: Amounts {},
   })
 
-  for line in lines {
+  for done, line in lines {
+    invariant if has_right_figures(state) {
+      every each_month in rows { each_month.shows(state, lines[..done]) }
+    }
+
     for at, amounts in line_amounts(state, line, months) {
-      if amounts == Amounts {} { continue }
-      rows[at].lines.push(LineRow { line, amounts: Flat(amounts) })
-      rows[at].total = rows[at].total.plus(amounts)
+      invariant if has_right_figures(state) {
+        every i in 0..rows.size {
+          rows[i].shows(state, if i < at { lines[..done + 1] } else { lines[..done] })
+        }
+      }
+
+      rows[at].add(line, amounts)
     }
   }
 

@@ -255,6 +255,10 @@ pub fn State.month_in_progress(self) -> YearMonth? {
 
 // Whether the close of `month`, or of a later month, has finished.
 pub fn State.has_finished_close_since(self, month: YearMonth) -> Bool {
+  claim result == any later: YearMonth {
+    later >= month and @closes.row(later) is some(close) and close.progress is none
+  }
+
   @closes.all().from(month).values().any(close => close.progress is none)
 }
 

@@ -78,13 +78,14 @@ spec fn scheduled(state: State, line: Text, id: Text, month: YearMonth) -> (Int,
 }
 
 pub proof fn closed_row_is_its_schedule(state: State, line: Text, month: YearMonth) {
-  require has_right_figures(state), is_closed(state, month)
+  require has_right_figures(state), state.has_finished_close_since(month)
 
   claim line_due(state, line, month, :earned)
     == contract_ids(state).sum(id => scheduled(state, line, id, month).0)
   claim line_due(state, line, month, :refunded)
     == contract_ids(state).sum(id => scheduled(state, line, id, month).1)
 
+  prove is_closed(state, month)
   prove every id: Text {
     scheduled(state, line, id, month)
       == (
