@@ -2,8 +2,8 @@
 
 An HTTP service that stores service contracts and earns them along failure-emergence curves. A refit
 changes recognition only going forward, a cancellation refunds against the curve in force at sale,
-and each closed month has a CSV schedule for the ledger. NOTES.md has the rules that SPEC.md left
-open.
+and each closed month has a CSV schedule for the ledger. A rollforward shows each line's unearned
+revenue in past and future months. NOTES.md has the rules that SPEC.md left open.
 
 ## Running it
 Build it with `stet build`. Each team has a list of `name:token` pairs, separated by commas. Use
@@ -23,8 +23,10 @@ its place after every `CLOSE_BATCH` contracts (500, and at most 1,000). In anoth
     as finance /months/2026-01/close -X POST; sleep 1
     as finance /months/2026-01/schedule.csv
     as sales /contracts/W-1/cancel --json '{"date": "2026-03-10"}'
+    as finance '/rollforward.csv?first=2026-01&last=2026-12'
 
-January earns 1200 cents, and the cancellation refunds 7200.
+January earns 1200 cents, and the cancellation refunds 7200. The rollforward has January as closed,
+and forecasts February and March.
 
 ## Routes
 | Route | Team | What it does |
@@ -38,10 +40,30 @@ January earns 1200 cents, and the cancellation refunds 7200.
 | `POST /months/:month/close` | finance | Closes a month: 202 while that's under way, and 200 once it's done. It goes on by itself after a restart, and is safe to send again |
 | `GET /months`, `GET /months/:month` | any | Shows each close's status and totals. The list also has `next_to_close` |
 | `GET /months/:month/schedule.csv` | any | Exports a closed month's schedule |
+| `GET /rollforward?first=…&last=…` | any | Rolls unearned revenue forward by line, over 1 to 120 months. `&line=…` limits it to one line |
+| `GET /rollforward.csv?first=…&last=…` | any | Exports the same rows, without totals |
+| `POST /lines/:line/curves/:effective/preview?first=…&last=…` | actuaries | Takes an upload's body, and gives the line's rollforward `before` and `after` it. It saves nothing, and refuses what the upload would |
 | `GET /healthz` | no token | Says that the server is ready |
 
 A list takes `limit` (up to 200) and `from`, which is the `next` of the page before. A write may have
 an `Idempotency-Key` header. An error is `{"error": code, "message": text}`.
+
+A rollforward is `{"months": [{"month", "status", "lines", "total"}]}`, where `status` is `closed` or
+`forecast`. Each of `lines` has its `line` and these amounts, and `total` has their sums. A line whose
+amounts are all zero is left out of that month. A report or a preview for a line that has no curve is
+404.
+
+| Amount | What it is |
+|-|-|
+| `opening_cents` | What was unearned at the end of the month before |
+| `sold_cents` | The prices of the contracts booked in the month |
+| `earned_cents`, `refunded_cents` | The sums of the month's schedule. Earned may be negative |
+| `closing_cents` | What's unearned at the month's end |
+| `current_cents` | The part of closing that would be earned in the next twelve months, as things stood then |
+
+On 100,000 contracts with quarterly refits, a report or a preview of 120 months took about 1 s. A
+reply has to fit in a request's 256 MiB, or it's refused with 507. With the longest names and 120
+months, 3,000 lines fit, and 6,000 fit only as CSV.
 
 A curve has up to 1,200 months, and a price is 0 to 10,000,000,000 cents. An id or a line's name is
 up to 100 letters, digits, dots, dashes and underscores, and begins with a letter or a digit. The
@@ -73,6 +95,14 @@ on once the server is restarted with more.
 - An interrupted close gives the figures of an uninterrupted one. What each contract is due in a
   month is fixed as the close begins, and the close ends with just that, whatever the size of its
   batches and whatever is saved between them.
+- A rollforward has each month that it's given, with the right status. Each of its lines has a row
+  unless that's all zeros, each amount is the sum over the line's contracts, and the total is the sum
+  of the rows.
+- In every row, opening + sold − earned − refunded = closing, which is that line's next opening.
+  Current is between zero and closing.
+- A closed month's rows have what its close posted as earned and refunded. None of their six amounts
+  changes once its close has begun.
+- No step of a close changes any month's amounts, so a forecast is what the closes then give.
 
 **Where the proofs stop:**
 - They trust the library's store: that its tables and indexes do what they say, and that after a
@@ -96,8 +126,12 @@ refunded totals and counts, taken together, are also checked against the contrac
 **Only tested:**
 - Shutdowns, crashes, power losses and disk faults during a close, and requests that race one.
 - What the replies and the CSV show, including that a closed month's schedule stays the same.
-- That the proofs' formulas for earnings and refunds are those in NOTES.md. A plain model checks
-  every schedule and total, over three product lines, year ends, leap days, and restarts in the
-  middle of a close.
+- That a query picks the right months and lines for a rollforward, in order, and refuses bad ones.
+- That a preview gives what the upload then does. It runs the upload's own code on a copy of the
+  books. The compiler checks that it saves nothing, and that a report doesn't either.
+- That the proofs' formulas for earnings, refunds and the current amount are those in NOTES.md. A
+  plain model checks every schedule and total, and rollforwards and previews along the way, over
+  three product lines, year ends, leap days, and restarts in the middle of a close.
+- That a report of 120 months on 100,000 contracts takes under 30 s.
 - That the largest batch of the largest contracts can be saved. slow/long_book.stet, which is run by
   hand, closes all 1,200 months of the longest curve.

@@ -16,6 +16,10 @@
 //   closing.tests and shutdown.tests try it.
 // - A close never ends. The claim on `closing.advance` keeps later sales from prolonging one, and
 //   batch_size.tests sees that each batch can be saved.
+// - A rollforward doesn't balance, differs from a closed month's schedule, changes for a closed
+//   month, or forecasts what the closes then don't give. proofs/balances.stet rules those out.
+// - A preview saves its curve, or differs from the upload. It's a read, which can't save, and runs
+//   the upload's own code on a copy of the books.
 
 import cores
 import settings
