@@ -138,9 +138,7 @@ proof fn refits_so_far(refits: [Refit], taken: Size, month: YearMonth) {
 
   claim identical(refits_through(refits, month), refits[..taken])
 
-  filter_all(refits[..taken], refit => refit.month <= month)
   filter_none(refits[taken..], refit => refit.month <= month)
-  filter_join(refits[..taken], refits[taken..], refit => refit.month <= month)
 }
 
 // Whether `refits` leave the contract on `curve`, which it took up at `start` with `earned`.
@@ -178,7 +176,6 @@ pub fn Sale.standings(self, months: [YearMonth], refits: [Refit]) -> List<Standi
     }
 
     invariant if done < months.size and taken > 0 { refits[taken - 1].month <= months[done] }
-    invariant @is_earning_along(current, start, earned, refits[..taken])
 
     while taken < refits.size and refits[taken].month <= month {
       invariant taken <= refits.size and if taken > 0 { refits[taken - 1].month <= month }

@@ -124,7 +124,6 @@ fn line_amounts(state: State, line: Text, months: [YearMonth]) -> List<Amounts> 
   ids = state.sales_in(line)
   var refits = List<Refit>(), refits_follow: Date? = none
   for done, id in ids {
-    invariant sums.size == months.size
     invariant if refits_follow is some(effective) {
       identical(refits, refits_among(state.curves.entries(), line, effective, last))
     }
@@ -145,7 +144,6 @@ fn line_amounts(state: State, line: Text, months: [YearMonth]) -> List<Amounts> 
 
     spec earlier = sums
     for at, standing in contract.sale.standings(months, refits) {
-      invariant sums.size == months.size
       invariant if has_right_figures(state) {
         every i, month in months {
           every column: Column {

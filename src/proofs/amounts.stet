@@ -75,8 +75,6 @@ pub proof fn same_sum(left: [Text], right: [Text], amount: fn(Text) -> Int) {
   if left.last() is some(last) {
     earlier = left[..left.size - 1]
     if right.find(last) is some(at) {
-      sum_without(right, at, amount)
-      distinct_without(right, at, id => id)
       same_sum(earlier, right.without(at), amount)
     } else {
       same_sum(earlier, right, amount)

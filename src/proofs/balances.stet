@@ -163,9 +163,5 @@ pub proof fn curve_keeps_amounts(before: State, after: State, line: Text, effect
         )
       }
     }
-  } by {
-    if before.contracts.row(id) is some(contract) {
-      refits_stay(before, after, (line, effective), contract.line, contract.curve_effective, month)
-    }
   }
 }
