@@ -63,6 +63,6 @@ None.
   which takes in all that's recorded, including refits dated in the future. A month that's being
   closed is a forecast that already has its final amounts.
 - An empty `line=` is malformed, and doesn't mean every line.
-- A preview is of the line in its path. A `line` in its query has to be well formed, and is otherwise
-  ignored.
+- A preview is of the line in its path. A `line` in its query has to be well formed, and is
+  otherwise ignored.
 - A malformed query or curve is 400 even if the line has no curve.

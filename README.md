@@ -48,10 +48,10 @@ and forecasts February and March.
 A list takes `limit` (up to 200) and `from`, which is the `next` of the page before. A write may have
 an `Idempotency-Key` header. An error is `{"error": code, "message": text}`.
 
-A rollforward is `{"months": [{"month", "status", "lines", "total"}]}`, where `status` is `closed` or
-`forecast`. Each of `lines` has its `line` and these amounts, and `total` has their sums. A line whose
-amounts are all zero is left out of that month. A report or a preview for a line that has no curve is
-404.
+A rollforward is `{"months": [{"month", "status", "lines", "total"}]}`, where `status` is `closed`
+or `forecast`. Each of `lines` has its `line` and these amounts, and `total` has their sums. A line
+whose amounts are all zero is left out of that month. A report or a preview for a line that has no
+curve is 404.
 
 | Amount | What it is |
 |-|-|
@@ -96,8 +96,8 @@ on once the server is restarted with more.
   month is fixed as the close begins, and the close ends with just that, whatever the size of its
   batches and whatever is saved between them.
 - A rollforward has each month that it's given, with the right status. Each of its lines has a row
-  unless that's all zeros, each amount is the sum over the line's contracts, and the total is the sum
-  of the rows.
+  unless that's all zeros, each amount is the sum over the line's contracts, and the total is the
+  sum of the rows.
 - In every row, opening + sold − earned − refunded = closing, which is that line's next opening.
   Current is between zero and closing.
 - A closed month's rows have what its close posted as earned and refunded. None of their six amounts

@@ -170,7 +170,7 @@ pub data LineRow { line: Text, amounts: Flat<Amounts> }
 pub data MonthRows { month: YearMonth, status: Status, lines: List<LineRow>, total: Amounts }
 pub data Report is Json { months: List<MonthRows> }
 
-// Whether `rows` has what's due for each of `lines` that has anything to show, and their total.
+// Whether this has what's due for each of `lines` that has anything to show, and their total.
 spec fn MonthRows.shows(self, state: State, lines: [Text]) -> Bool {
   identical(
     @lines.map(row => row.line),
