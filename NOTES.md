@@ -1,12 +1,19 @@
 # Notes
 
 ## Open questions
-None.
+- **How should a mistaken sale be corrected once a close has taken it in?** The ticket lets any sale
+  be removed, but removing that one would change a month's schedule, totals and rollforward, against
+  rules 3, 6 and 8. So it's refused, and can only be canceled. Correcting it would take a new kind
+  of entry in an open month.
+- **Should a sale whose refund was really paid be removable?** The books can't tell it from a
+  mistake that was canceled to get rid of it, so both are, until a close takes the sale in. The
+  refund goes with it, and a new sale with that id can be canceled in its turn.
 
 ## Rules that must always hold
 1. A stored curve never decreases, and ends at exactly one million.
 2. A contract never earns more than its price.
-3. What a closed month earned never changes, whatever is refitted, sold or canceled afterward.
+3. What a closed month earned never changes, whatever is refitted, sold, canceled or removed
+   afterward.
 4. A refund is the price minus what the curve in force at sale had earned by the cancellation date.
    It's never negative, and nobody is refunded twice.
 5. No cent is lost or counted twice: in the end, what a contract earned and what was refunded add up
@@ -15,13 +22,16 @@ None.
 7. In every row of the rollforward, opening + sold − earned − refunded = closing, which is that
    line's next opening. Current is between zero and closing.
 8. A closed month's rows agree with its schedule to the cent, and never change, whatever is sold,
-   canceled or refitted afterward.
+   canceled, removed or refitted afterward.
 9. A forecast is to the cent what the closes then give, if nothing more is recorded. A preview's
    `after` is exactly what the upload then gives. Asking for either changes nothing.
+10. Only sales staff remove a sale, and that changes no other contract and no curve.
+11. A removed sale stays removed after a restart, and a new sale with its id inherits nothing from
+    it.
 
 ## Other rules
-- One server keeps one seller's books. Actuaries upload and preview curves, sales staff record sales
-  and cancellations, and finance closes months. All of them may read everything.
+- One server keeps one seller's books. Actuaries upload and preview curves, sales staff record,
+  cancel and remove sales, and finance closes months. All of them may read everything.
 - Dates are in UTC, and neither a sale nor a cancellation can be dated in the future.
 - A curve can be added or replaced only for a date after its line's last recorded sale, so the curve
   that was in force at a sale never changes.
@@ -33,8 +43,9 @@ None.
   it catches up on all that it would have earned.
 - A cancellation that's reported that late is settled in the first open month too, and its refund is
   still as of its own date.
-- A cancellation takes effect as its day begins, and can't be undone. One on the day of the sale
-  refunds the whole price, and one after the curve at sale has ended refunds nothing.
+- A cancellation takes effect as its day begins, and can't be undone, except by removing its sale.
+  One on the day of the sale refunds the whole price, and one after the curve at sale has ended
+  refunds nothing.
 - A contract's earned total is rounded down to a cent, so a refund is rounded up.
 - If a refit has earned more than a cancellation lets the seller keep, the difference is reversed as
   a *negative* amount in the first month that's still open.
@@ -45,11 +56,12 @@ None.
   months. If nothing is left of the new curve, it's all earned at the next anniversary.
 - A contract has no term. Only its curves say how long it earns, so a longer or shorter refit
   lengthens or shortens that.
-- A mistyped sale can't be corrected. Canceling it as of its own date earns nothing, but the ledger
-  then shows a refund of its whole price, and its id stays taken. If nothing has been closed yet, a
-  year that's too early also makes finance close every month from then.
-- A mistaken curve can't be withdrawn. It can be replaced, but only until a sale or a close reaches
-  its date. A refit under a misspelled name starts a new line, and leaves the real one as it was.
+- A sale can be removed until the close of the month that it's booked in begins, even if it's
+  canceled or was reported late. The books are then as if it had never been recorded, and its id is
+  free. From then on, removing it is 409 `month_closed`, even if it has earned nothing.
+- A mistaken curve can't be withdrawn. It can be replaced, but only while no sale or close has
+  reached its date. A refit under a misspelled name starts a new line, and leaves the real one as it
+  was.
 - A cancellation may be dated back to the day of the sale, and so refund the whole price years
   later. A curve may go back as far as the rules above allow, and then sets the refund of a sale
   that was made before the upload but is reported after it.
