@@ -287,8 +287,8 @@ pub fn State.has_close_since(self, line: Text, date: Date) -> Bool {
   @booking_month(date) != date.year_month() and @last_sale(line) is not none
 }
 
-// The rules check a sale's curve and a booking by these two, and not by the lookups that the routes
-// use, so that one slip can't pass both.
+// The rules check a sale's curve, a booking and a removal by these three, and not by the lookups
+// that the routes use, so that one slip can't pass both.
 fn State.gives_curve_of(self, contract: Contract) -> Bool {
   claim result == @is_in_force(
     contract.line, contract.curve_effective, contract.sale.curve, contract.sale.sold_on,
@@ -319,6 +319,10 @@ fn State.allows_booking(self, date: Date, month: YearMonth) -> Bool {
   is_open and (month == date.year_month() or (month > date.year_month() and follows_a_close))
 }
 
+fn State.allows_removal(self, contract: Contract) -> Bool {
+  contract.earned.is_empty() and @closes.all().from(contract.booked_in).keys().is_empty()
+}
+
 fn State.is_closing(self, month: YearMonth) -> Bool { @closes.get(month)?.progress is not none }
 
 pub State is saved_state.Stored {
@@ -330,7 +334,8 @@ pub State is saved_state.Stored {
 
     history_kept = contracts.all_changes(before.contracts, (_, was, now) => {
       earlier = was else return true
-      now is some(later) and later.continues(earlier)
+      later = now else return before.allows_removal(earlier)
+      later.continues(earlier)
     })
 
     kept_history =
@@ -361,10 +366,13 @@ pub State is saved_state.Stored {
     tx.guard_rule("a curve changes only after its line's sales and closes", going_forward)
 
     by_sales = contracts.all_changes(before.contracts, (_, was, now) => {
-      tx.role == Team.sales.role or (was is not none and was?.cancellation == now?.cancellation)
+      tx.role == Team.sales.role
+        or (was is some(earlier)
+          and now is some(later)
+          and earlier.cancellation == later.cancellation)
     })
 
-    tx.guard_rule("only sales add or cancel a contract", by_sales)
+    tx.guard_rule("only sales add, cancel or remove a contract", by_sales)
 
     has_curve = contracts.all_changes(before.contracts, (_, was, now) => {
       was is not none or (now is some(new) and after.gives_curve_of(new))

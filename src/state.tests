@@ -62,6 +62,16 @@ test "only sales add or cancel a contract" {
   expect broken_by(team, state => cancel(edit state, "W-1", "2026-02")).contains("only sales")
 }
 
+test "only sales remove a contract" {
+  var sold = books()
+  add_sale(edit sold)
+  if each(false, true) { cancel(edit sold, "W-3", "2026-02") }
+  expect broken_by(:sales, state => state.contracts.remove("W-3"), sold) == ""
+
+  team = each(Team.finance, Team.actuaries)
+  expect broken_by(team, state => state.contracts.remove("W-3"), sold).contains("only sales")
+}
+
 test "a sale has the curve in force on its date" {
   other_points = washer("2026-02", points: [1_000_000])
   expect broken_by(:sales, state => add_sale(edit state, other_points)).contains("curve in force")
@@ -143,6 +153,18 @@ test "a contract keeps its terms, its earnings and its refund" {
   expect posted.continues(original) and canceled.continues(original)
   expect not original.continues(posted) and not original.continues(canceled)
   expect not each(washer("2026-02"), washer("2026-01", price: 999)).continues(original)
+}
+
+test "a contract isn't removed once its month's close has begun, or it has been posted" {
+  var sold = books()
+  add_sale(edit sold)
+  if each(false, true) {
+    add_close(edit sold, "2026-02")
+  } else {
+    post(edit sold, "W-3", "2026-02")
+  }
+
+  expect broken_by(:sales, state => state.contracts.remove("W-3"), sold).contains("keeps its terms")
 }
 
 test "a month is posted only during its close" {
