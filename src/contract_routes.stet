@@ -1,4 +1,4 @@
-// The routes for selling contracts, looking them up and canceling them.
+// The routes for selling contracts, looking them up, canceling them and removing them.
 import error
 import json { Json }
 import time { Date, YearMonth }
@@ -19,6 +19,7 @@ pub fn add_routes(edit router: http.Router<Text>) {
   router.read("GET /contracts/:id", get_contract)
   router.read("GET /contracts/:id/refund", quote_refund)
   router.write("POST /contracts/:id/cancel", cancel_contract)
+  router.write("DELETE /contracts/:id", delete_contract)
 }
 
 data CancellationReply { date: Date, refund_cents: Int, booked_in: YearMonth }
@@ -163,5 +164,24 @@ fn record_cancellation(edit state: State, id: Code, date: Date, now: Moment) -> 
   contract.cancel(date, state.booking_month(date)) catch reason { fail refusal_for(reason) }
   state.contracts.put(id, contract)
   proof cancellation_keeps_figures(old state, state, id, uncanceled, contract)
+  contract
+}
+
+fn delete_contract(by: Seller, request: Request, id: Code) -> Response {
+  database.write(request, by.caller, (state, _) => {
+    http.json_of(200, reply_for(id, remove_sale(edit state, id)))
+  })
+}
+
+// Returns the contract as it was.
+fn remove_sale(edit state: State, id: Code) -> Contract {
+  contract = error.found(state.contracts.get(id))
+
+  // A month's figures are fixed as its close begins, even if that hasn't reached this contract yet.
+  if state.has_begun_close_since(contract.booked_in) {
+    fail error.conflict("a sale can be removed only while its month is open", code: "month_closed")
+  }
+
+  state.contracts.remove(id)
   contract
 }

@@ -58,6 +58,8 @@ pub fn cancel(id: Str, date: Str) -> Reply {
   seller().post("/contracts/{id}/cancel", json.object().put("date", date).finish())
 }
 
+pub fn remove(id: Str) -> Reply { seller().delete("/contracts/{id}") }
+
 pub fn get_schedule(month: Str) -> Reply { accountant().get("/months/{month}/schedule.csv") }
 
 // The rows of a closed month's schedule, after its header.

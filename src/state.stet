@@ -287,6 +287,11 @@ pub fn State.has_close_since(self, line: Text, date: Date) -> Bool {
   @booking_month(date) != date.year_month() and @last_sale(line) is not none
 }
 
+// Whether the close of `month`, or of a later month, has begun.
+pub fn State.has_begun_close_since(self, month: YearMonth) -> Bool {
+  @latest_close() is some(latest) and month <= latest
+}
+
 // The rules check a sale's curve, a booking and a removal by these three, and not by the lookups
 // that the routes use, so that one slip can't pass both.
 fn State.gives_curve_of(self, contract: Contract) -> Bool {
