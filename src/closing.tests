@@ -4,8 +4,8 @@ import ./contract { Contract }
 import ./earning { Sale }
 import ./samples { curve_of, date, month_of }
 import ./scenes {
-  accountant, cancel, close, earned_by_month, expect_refusal, get_schedule, schedule_rows, sell,
-  start_close, upload, with_server,
+  accountant, cancel, close, earned_by_month, expect_refusal, get_schedule, remove, schedule_rows,
+  sell, start_close, upload, with_server,
 }
 
 with scenarios
@@ -95,6 +95,45 @@ test "a sale that races a close is earned in one month or the next, and only onc
       } else {
         `{"2026-02":2000}`
       }
+  })
+}
+
+test "during a close, only the sales that are booked later can be removed" {
+  with_server(() => {
+    load_books()
+    _ = sell("D-1", "fans", 1000, "2026-02-01")
+    free_ids = List.filled_by(30, number => "E-{number.zero_pad(2)}")
+    for id in free_ids { _ = sell(id, "fans", 0, "2026-01-01") }
+
+    // The slow disk keeps the close among the free contracts, so it hasn't reached F-3.
+    set_disk_fault(:slow(200ms))
+    _ = start_close("2026-01")
+    for id in ["E-00", "F-3"] { expect_refusal(remove(id), 409, "month_closed") }
+    _ = sell("F-4", "fans", 4000, "2026-01-01")
+    for id in ["D-1", "F-4"] { expect remove(id).status() == 200 }
+    expect earned_by_month("F-3") == `{}`
+
+    power_loss()
+    set_disk_fault(:ok)
+    start([])
+    expect_january(free_ids)
+    expect close("2026-02").int_at("totals.contracts") == 2
+  })
+}
+
+test "a sale whose removal races a close is either removed or in the month" {
+  with_server(() => {
+    load_books()
+    _ = sell("E-1", "fans", 0, "2026-01-01")
+    (removal, _) =
+      simulate(only: [], () => tasks.all(() => remove("E-1"), () => start_close("2026-01")))
+
+    if removal.status() == 200 {
+      expect_january()
+    } else {
+      expect_refusal(removal, 409, "month_closed")
+      expect_january(["E-1"])
+    }
   })
 }
 

@@ -2,7 +2,7 @@ import tasks
 import server/scenarios { anonymous, kill, power_loss, start }
 import ./scenes {
   accountant, actuary, cancel, close, earned_by_month, expect_refusal, get_report, preview, remove,
-  report_rows, schedule_rows, sell, start_close, upload, with_server,
+  report_rows, schedule_rows, sell, seller, start_close, upload, with_server,
 }
 
 with scenarios
@@ -272,5 +272,63 @@ test "a sale that was reported late can be removed while the month that it's boo
     _ = sell("W-3", "washers", 5000, "2025-01-10")
     _ = close("2026-02")
     expect_refusal(remove("W-3"), 409, "month_closed")
+  })
+}
+
+test "a removal that's sent again with its key leaves the new sale alone" {
+  with_server(() => {
+    mistype_a_price()
+    keyed = seller().with_header("idempotency-key", "take-out-W-2")
+    first = keyed.delete("/contracts/W-2")
+    _ = sell("W-2", "washers", 9999, "2026-01-20")
+    kill()
+    start([])
+
+    again = keyed.delete("/contracts/W-2")
+    expect again.status() == 200 and again.body == first.body
+    expect listed() == ["W-1,12000", "W-2,9999"]
+  })
+}
+
+test "a sale that's sent again with its key stays removed" {
+  with_server(() => {
+    sell_washer()
+    keyed = seller().with_header("idempotency-key", "enter-W-2")
+    sale = `{"id":"W-2","line":"washers","price_cents":999900,"sold_on":"2026-01-20"}`
+    _ = keyed.post("/contracts", sale)
+    _ = remove("W-2")
+    expect keyed.post("/contracts", sale).status() == 201
+    expect listed() == ["W-1,1000"]
+  })
+}
+
+test "whatever fails during a removal, the sale is there whole or not at all" {
+  with_server(() => {
+    mistype_a_price()
+    rows = report_rows(winter)
+    removed = simulate(() => remove("W-2"))
+    power_loss()
+    start([])
+    if listed() == ["W-1,12000"] {
+      expect report_rows("first=2026-01&last=2026-01")
+        == ["2026-01,forecast,washers,0,12000,1200,0,10800,10800"]
+    } else {
+      expect removed.end is not :status(200)
+      expect listed() == ["W-1,12000", "W-2,999900"] and report_rows(winter) == rows
+    }
+  })
+}
+
+test "when two removals race a cancellation, one succeeds, and nothing is left" {
+  with_server(() => {
+    mistype_a_price()
+    (removals, canceled) = simulate(only: [], () => {
+      tasks.all(() => tasks.map_index(2, _ => remove("W-2")), () => cancel("W-2", "2026-01-20"))
+    })
+
+    expect removals.map(reply => reply.status()).sorted() == [200, 404]
+    expect canceled.status()
+      == if removals.any(reply => reply.contains("refund_cents")) { 200 } else { 404 }
+    expect listed() == ["W-1,12000"]
   })
 }
