@@ -3,8 +3,8 @@
 import random
 import server/scenarios { kill, power_loss, set_disk_fault, start }
 import ./scenes {
-  accountant, cancel, close, json_rows, preview, report_rows, schedule_rows, sell, start_close,
-  upload, with_server,
+  accountant, cancel, close, json_rows, preview, remove, report_rows, schedule_rows, sell,
+  start_close, upload, with_server,
 }
 
 with scenarios
@@ -73,6 +73,8 @@ data Books {
   policies: List<Policy> = [],
   closes: List<Figures> = [],
   interrupted_closes: Int = 0,
+  removed_ids: List<Text> = [],
+  refused_removals: Int = 0,
 }
 
 fn Books.fit_on(self, line: Str, day: Day) -> Fit? {
@@ -140,6 +142,11 @@ fn Books.upload(edit self, fit: Fit) {
 
 fn Books.sell(edit self, id: Str, line: Str, price: Int, sold: Day) {
   reply = sell(id, line, price, show(sold))
+  if @policies.any(policy => policy.id == id) {
+    expect reply.status() == 409
+    return
+  }
+
   fit = @fit_on(line, sold) else {
     expect reply.status() == 422
     return
@@ -172,6 +179,26 @@ fn Books.cancel(edit self, at: Int, day: Day) {
   expect reply.text_at("cancellation.booked_in") == show_month(last_month)
   policy.refund = refund
   policy.last_month = last_month
+}
+
+// A sale is forgotten, unless that would take a row out of a month's schedule.
+fn Books.remove(edit self, at: Int) {
+  id = copy @policies[at].id
+  reply = remove(id)
+  if @closes.any(figures => figures.rows.any(row => row.contains(",{id},"))) {
+    expect reply.status() == 409
+    @refused_removals += 1
+    return
+  }
+
+  expect reply.status() == 200
+  mistake = @policies.remove(at)
+  expect reply.int_at("price_cents") == mistake.price
+  @removed_ids.push(id)
+
+  // The other steps need a sale, so the only one is entered again.
+  if @policies.is_empty() { @sell(id, mistake.fit.line, mistake.price, mistake.sold) }
+  expect accountant().get("/months").text_at("next_to_close") == show_month(@next_to_close())
 }
 
 fn Books.close_next_month(edit self) {
@@ -304,15 +331,17 @@ fn any_points(edit rng: random.Rng) -> List<Int> {
 fn Books.take_any_step(edit self, edit rng: random.Rng) {
   day = any_day(edit rng, @next_to_close())
   line = lines[rng.below(lines.size)]
-  match rng.below(10) {
+  match rng.below(12) {
     0 => @begin_close()
     1 | 2 | 3 => @upload(Fit { line, effective: day, points: any_points(edit rng) })
     4 | 5 | 6 => {
-      // The letter keeps the order of the ids apart from that of the sales.
+      // The letter keeps the order of the ids apart from that of the sales. After a removal, the
+      // number comes round again.
       id = "{["A", "M", "Z"][rng.below(3)]}-{@policies.size}"
       @sell(id, line, [0, 1, 9999, 10_000_000_000][rng.below(4)], day)
     }
     7 | 8 => @cancel(rng.below(@policies.size), day)
+    9 | 10 => @remove(rng.below(@policies.size))
     else => @restart(cuts_power: rng.below(2) == 0)
   }
 }
@@ -356,9 +385,18 @@ test "the server agrees with a plain model, and every cent is accounted for" (se
 test "some of the model's books have a leap day, several lines and an interrupted close" {
   set_time_limit(120s)
   with_server(() => {
-    books = run_books(1, 2023)
+    books = run_books(3, 2023)
     expect books.policies.any(policy => policy.sold == (month_number(2024, 2), 29))
     expect lines.all(line => books.policies.any(policy => policy.fit.line == line))
     expect books.interrupted_closes > 0
+  })
+}
+
+test "some of the model's books have a refused removal, and a removed sale's id that's used again" {
+  set_time_limit(120s)
+  with_server(() => {
+    books = run_books(2, 2023)
+    expect books.refused_removals > 0
+    expect books.policies.any(policy => policy.id != "M" and books.removed_ids.has(policy.id))
   })
 }
