@@ -9,7 +9,10 @@ import ./contract { Amount, CancelError, Contract }
 import ./earning { Cents, Sale }
 import ./paging { Paging }
 import ./proofs/balances { keeps_begun_months }
-import ./proofs/progress { cancellation_keeps_figures, has_right_figures, sale_keeps_figures }
+import ./proofs/progress {
+  cancellation_keeps_figures, has_right_figures, open_sale_is_in_no_close, removal_keeps_figures,
+  sale_keeps_figures,
+}
 import ./proofs/reruns { keeps_entries_due }
 import ./state { Code, State, database }
 
@@ -82,6 +85,8 @@ fn record_sale(edit state: State, new: NewContract) -> Contract {
       and result.line == new.line
       and result.sale.price == new.price_cents
       and result.sale.sold_on == new.sold_on
+      and result.earned.is_empty()
+      and result.cancellation is none
       and state.is_in_force(new.line, result.curve_effective, result.sale.curve, new.sold_on)
       and (old state).is_first_open(result.booked_in, new.sold_on)
   }
@@ -175,6 +180,22 @@ fn delete_contract(by: Seller, request: Request, id: Code) -> Response {
 
 // Returns the contract as it was.
 fn remove_sale(edit state: State, id: Code) -> Contract {
+  // Any sale can be removed while the month that it's booked in is open.
+  claim succeeds
+    == ((old state).contracts.row(id) is some(was) and (old state).is_open(was.booked_in))
+  claim if succeeds {
+    identical((old state).contracts.row(id), some(result)) and state.contracts.row(id) is none
+  }
+
+  // No other contract changes, and no curve or close.
+  claim state.contracts.differs_only_at((old state).contracts, id)
+  claim identical(state, State { ..old state, contracts: state.contracts })
+  claim if fails { identical(state, old state) }
+
+  claim if has_right_figures(old state) { has_right_figures(state) }
+  claim keeps_entries_due(old state, state)
+  claim keeps_begun_months(old state, state)
+
   contract = error.found(state.contracts.get(id))
 
   // A month's figures are fixed as its close begins, even if that hasn't reached this contract yet.
@@ -182,6 +203,16 @@ fn remove_sale(edit state: State, id: Code) -> Contract {
     fail error.conflict("a sale can be removed only while its month is open", code: "month_closed")
   }
 
+  // Only damaged books could have a close's figures for a sale that no close has taken in.
+  is_sound = contract.earned.is_empty()
+    and not (contract.cancellation is some(canceled) and canceled.booked_in < contract.booked_in)
+  proof open_sale_is_in_no_close(state, id, contract)
+  prove if has_right_figures(state) { is_sound }
+  if not is_sound {
+    panic("a contract is in no close before the month that it's booked in")
+  }
+
   state.contracts.remove(id)
+  proof removal_keeps_figures(old state, state, id)
   contract
 }

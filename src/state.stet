@@ -289,6 +289,8 @@ pub fn State.has_close_since(self, line: Text, date: Date) -> Bool {
 
 // Whether the close of `month`, or of a later month, has begun.
 pub fn State.has_begun_close_since(self, month: YearMonth) -> Bool {
+  claim result == not @is_open(month)
+
   @latest_close() is some(latest) and month <= latest
 }
 
@@ -325,7 +327,16 @@ fn State.allows_booking(self, date: Date, month: YearMonth) -> Bool {
 }
 
 fn State.allows_removal(self, contract: Contract) -> Bool {
-  contract.earned.is_empty() and @closes.all().from(contract.booked_in).keys().is_empty()
+  claim result == (contract.earned.is_empty() and @is_open(contract.booked_in))
+
+  later = @closes.all().from(contract.booked_in).keys()
+  prove if later.first() is some(begun) {
+    begun >= contract.booked_in
+      and @closes.row(begun) is some(close)
+      and @closes.entries().has((begun, close))
+  }
+
+  contract.earned.is_empty() and later.is_empty()
 }
 
 fn State.is_closing(self, month: YearMonth) -> Bool { @closes.get(month)?.progress is not none }
