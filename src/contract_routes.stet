@@ -9,10 +9,7 @@ import ./contract { Amount, CancelError, Contract }
 import ./earning { Cents, Sale }
 import ./paging { Paging }
 import ./proofs/balances { keeps_begun_months }
-import ./proofs/progress {
-  cancellation_keeps_figures, has_right_figures, open_sale_is_in_no_close, removal_keeps_figures,
-  sale_keeps_figures,
-}
+import ./proofs/progress { cancellation_keeps_figures, has_right_figures, sale_keeps_figures }
 import ./proofs/reruns { keeps_entries_due }
 import ./state { Code, State, database }
 
@@ -206,13 +203,11 @@ fn remove_sale(edit state: State, id: Code) -> Contract {
   // Only damaged books could have a close's figures for a sale that no close has taken in.
   is_sound = contract.earned.is_empty()
     and not (contract.cancellation is some(canceled) and canceled.booked_in < contract.booked_in)
-  proof open_sale_is_in_no_close(state, id, contract)
-  prove if has_right_figures(state) { is_sound }
+  prove if has_right_figures(state) { is_sound }  // so no change can lead to this panic
   if not is_sound {
     panic("a contract is in no close before the month that it's booked in")
   }
 
   state.contracts.remove(id)
-  proof removal_keeps_figures(old state, state, id)
   contract
 }

@@ -134,22 +134,6 @@ pub proof fn cancellation_keeps_figures(
   }
 }
 
-pub proof fn removal_keeps_figures(before: State, after: State, id: Text) {
-  require identical(after, State { ..before, contracts: after.contracts })
-  require after.contracts.differs_only_at(before.contracts, id), after.contracts.row(id) is none
-
-  claim if has_right_figures(before) { has_right_figures(after) }
-}
-
-// While the month that a contract is booked in is open, no close has any part of it.
-pub proof fn open_sale_is_in_no_close(state: State, id: Text, contract: Contract) {
-  require identical(state.contracts.row(id), some(contract)), state.is_open(contract.booked_in)
-
-  claim if has_right_figures(state) {
-    contract.earned.is_empty() and terms_of(contract).is_in_order()
-  }
-}
-
 // A curve that isn't one of these refits leaves them as they were.
 pub proof fn refits_stay(
   before: State,
