@@ -1,5 +1,6 @@
 // Asks the built server for the longest report and preview, on 100,000 contracts at the highest
 // price with quarterly refits. The server gives up on a request after 30 s, so a slow one fails.
+// It also removes a mistaken sale from those books.
 import exec
 import json { Json }
 import settings
@@ -86,6 +87,15 @@ fn check_balances(report: Report) {
   if balance != 0 { panic("the prices weren't earned in full") }
 }
 
+// Enters a sale with the longest id and curve, and takes it out again.
+fn remove_a_mistake(sold_on: Str) {
+  (seller, id) = (client("seller"), "m".repeat(100))
+  sale = Sale { id, line: "washers", price_cents: highest_price, sold_on }
+  entered = seller.post_json<Sale>("/contracts", json.encode(sale))
+  removed = seller.request("/contracts/{id}", web.Request { method: "DELETE" })
+  if json.decode<Sale>(removed.text()) != entered { panic("the removal showed another sale") }
+}
+
 fn main() {
   server = start()
   load_books()
@@ -106,9 +116,10 @@ fn main() {
 
   check_balances(preview.after)
   upload(effective, longest)
+  remove_a_mistake(effective)
   if accountant.get_json<Report>("/rollforward?first={first_month}&last={last_month}")
       != preview.after {
-    panic("the upload didn't give what its preview showed")
+    panic("the upload didn't give what its preview showed, or the removal left something")
   }
 
   if exec.stop(server, :term, 10s) is not :exited(0) { panic("the server didn't stop cleanly") }
