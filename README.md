@@ -37,6 +37,7 @@ and forecasts February and March.
 | `GET /contracts`, `GET /contracts/:id` | any | Shows contracts, with what each has earned by month |
 | `GET /contracts/:id/refund?date=…` | any | Says what canceling on that date would refund |
 | `POST /contracts/:id/cancel` | sales | Cancels as of `date`, and gives the refund |
+| `DELETE /contracts/:id` | sales | Removes a sale that was entered by mistake, along with any cancellation, and frees its id. It gives the contract as it was, or 409 `month_closed` once the close of its `booked_in` month has begun |
 | `POST /months/:month/close` | finance | Closes a month: 202 while that's under way, and 200 once it's done. It goes on by itself after a restart, and is safe to send again |
 | `GET /months`, `GET /months/:month` | any | Shows each close's status and totals. The list also has `next_to_close` |
 | `GET /months/:month/schedule.csv` | any | Exports a closed month's schedule |
@@ -82,7 +83,13 @@ on once the server is restarted with more.
 - A sale or a cancellation is booked in its own month if that's open, and otherwise in the first
   that is.
 - A stored refund is the price minus what the contract's own curve had earned by the cancellation
-  date, and is never negative. Nothing changes that curve, or replaces a refund.
+  date, and is never negative. Nothing changes that curve, or replaces a refund, for as long as the
+  contract is in the books.
+- A contract is removed only if it has earned nothing, and the close of the month that it's booked
+  in hasn't begun.
+- Removing a sale takes out that contract, and changes no other, no curve and no close. A removal
+  that's refused changes nothing. A new sale starts with no earnings and no cancellation, whatever
+  had its id before.
 - A close leaves no contract out. A closed month has each contract that's first booked in it, has
   its cancellation settled in it, or is still earning, and no other. Each has the amount that its
   curve and its line's refits give, or if it's settled, whatever brings it to its price less its
@@ -114,10 +121,10 @@ on once the server is restarted with more.
   contracts that were booked when it began, so later sales can't prolong it. That the job runs the
   batches, without a panic and again after a restart, and that the store can save each, is only
   tested.
-- The functions that record a curve, a sale and a cancellation are proved to accept each valid one.
-  The one that begins a close is proved to accept the next month once it's over, and never sooner.
-  That a request reaches them, that a sale can't be dated in the future, and that the first month to
-  close is no earlier than the first sale's, is only tested.
+- The functions that record a curve, a sale, a cancellation and a removal are proved to accept each
+  valid one. The one that begins a close is proved to accept the next month once it's over, and
+  never sooner. That a request reaches them, that a sale can't be dated in the future, and that the
+  first month to close is no earlier than the first sale's, is only tested.
 
 **Checked on every change, and tested:** only the right team makes each kind of change, months close
 in order, and a curve changes only after its line's sales and closes. The months' earned totals,
@@ -125,13 +132,14 @@ refunded totals and counts, taken together, are also checked against the contrac
 
 **Only tested:**
 - Shutdowns, crashes, power losses and disk faults during a close, and requests that race one.
+- That a removal outlasts a restart, and isn't made again when it's repeated with its key.
 - What the replies and the CSV show, including that a closed month's schedule stays the same.
 - That a query picks the right months and lines for a rollforward, in order, and refuses bad ones.
 - That a preview gives what the upload then does. It runs the upload's own code on a copy of the
   books. The compiler checks that it saves nothing, and that a report doesn't either.
 - That the proofs' formulas for earnings, refunds and the current amount are those in NOTES.md. A
   plain model checks every schedule and total, and rollforwards and previews along the way, over
-  three product lines, year ends, leap days, and restarts in the middle of a close.
+  three product lines, year ends, leap days, removals, and restarts in the middle of a close.
 - That a report of 120 months on 100,000 contracts takes under 30 s.
 - That the largest batch of the largest contracts can be saved. slow/long_book.stet, which is run by
   hand, closes all 1,200 months of the longest curve.

@@ -8,6 +8,10 @@
 //   The claims on `Contract` rule those out.
 // - A closed month's figures change, or a contract is refunded twice. `State.rules` refuses those,
 //   and it's proved that no route or job tries.
+// - A sale is removed by another team, or once its month's close has begun. `State.rules` refuses
+//   those, and it's proved that no route or job tries the second.
+// - A removal changes another contract or a curve, or a new sale inherits from a removed one. The
+//   claims on `remove_sale` and `record_sale` rule those out.
 // - A month's totals differ from its contracts'. proofs/books.stet rules that out, and
 //   `State.rules` checks their sums.
 // - A close leaves a contract out, or a cent is lost or counted twice. proofs/cents.stet rules
