@@ -73,58 +73,59 @@ Every close adds to it. If memory fills up, a close stays at `closing` and the l
 on once the server is restarted with more.
 
 ## How sure it is
-**Proved,** for every route and job:
+**Proved of the stored books:**
 - A stored curve never decreases, and ends at exactly one million.
 - A contract's earned total is never over its price, or below zero.
 - Nothing changes or removes an amount that a contract has earned, adds one to a month that isn't
   closing, or changes a closed month's totals.
-- A sale is stored with the curve in force on its date, and no later upload puts another in force
-  then.
+- A sale is stored with the curve in force on its date, and no later upload changes which curve that
+  was.
 - A sale or a cancellation is booked in its own month if that's open, and otherwise in the first
   that is.
-- A stored refund is the price minus what the contract's own curve had earned by the cancellation
-  date, and is never negative. Nothing changes that curve, or replaces a refund, for as long as the
-  contract is in the books.
-- A contract is removed only if it has earned nothing, and the close of the month that it's booked
-  in hasn't begun.
+- A stored refund is the price minus what the curve at sale had earned by the cancellation date, and
+  is never negative. A contract has at most one refund, which never changes. But removing the sale
+  removes its refund too, so a sale that's entered again can be refunded again.
+- A sale can be removed only until the close of the month that it's booked in begins, so no schedule
+  ever has a sale that's later removed.
 - Removing a sale takes out that contract, and changes no other, no curve and no close. A removal
   that's refused changes nothing. A new sale starts with no earnings and no cancellation, whatever
   had its id before.
-- A close leaves no contract out. A closed month has each contract that's first booked in it, has
-  its cancellation settled in it, or is still earning, and no other. Each has the amount that its
-  curve and its line's refits give, or if it's settled, whatever brings it to its price less its
-  refund.
+- A close leaves no contract out. It takes each one that's booked in that month, is still earning,
+  or has its cancellation booked in that month, and no other.
+- A contract earns what its curve and its line's refits give. In the month that its cancellation is
+  booked in, it earns whatever brings its total to its price less its refund. No other month's
+  amount can be negative.
+- A refit has no effect on earlier months.
 - A month's earned total, refunded total and count are those of its contracts.
 - No cent is lost or counted twice. Once a cancellation's month is closed, the contract's earnings
-  and refund add up to its price, and it never earns again. A contract that isn't canceled has
-  earned its whole price once it's booked, and the month in which its curves all run out is closed.
-- A refit has no effect on earlier months. Only settling a cancellation posts a negative amount.
-- An interrupted close gives the figures of an uninterrupted one. What each contract is due in a
-  month is fixed as the close begins, and the close ends with just that, whatever the size of its
-  batches and whatever is saved between them.
-- A rollforward has each month that it's given, with the right status. Each of its lines has a row
-  unless that's all zeros, each amount is the sum over the line's contracts, and the total is the
-  sum of the rows.
+  and refund add up to its price, and it never earns again. Any other contract has earned its whole
+  price once a close takes it past the end of its curve and of each refit.
+- An interrupted close ends with the figures of an uninterrupted one, whatever the size of its
+  batches and whatever is recorded meanwhile.
+
+**Proved of the rollforward's figures:**
+- Each month has the right status. A line's amounts are the sums over all of its contracts, its row
+  is left out only if they're all zero, and the total is the sum of the rows.
 - In every row, opening + sold − earned − refunded = closing, which is that line's next opening.
   Current is between zero and closing.
 - A closed month's rows have what its close posted as earned and refunded. None of their six amounts
   changes once its close has begun.
-- No step of a close changes any month's amounts, so a forecast is what the closes then give.
+- Closing a month changes no month's amounts. So a forecast is what the closes then give, if nothing
+  is sold, canceled, removed or refitted in between.
 
 **Where the proofs stop:**
 - They trust the library's store: that its tables and indexes do what they say, and that after a
   crash each change is there whole or not at all.
-- Those about the books as a whole (src/proofs/) show that an empty store is right, and that each
-  change keeps it so. Nothing checks that of data from an earlier build, or data that was edited by
-  hand.
-- They say what a close has given once it ends. Each batch is proved to get past another of the
-  contracts that were booked when it began, so later sales can't prolong it. That the job runs the
-  batches, without a panic and again after a restart, and that the store can save each, is only
-  tested.
-- The functions that record a curve, a sale, a cancellation and a removal are proved to accept each
-  valid one. The one that begins a close is proved to accept the next month once it's over, and
-  never sooner. That a request reaches them, that a sale can't be dated in the future, and that the
-  first month to close is no earlier than the first sale's, is only tested.
+- They hold for books that this build has kept from the start. They don't cover data from an earlier
+  build, or data that was edited by hand.
+- They say that the figures are right, and not that you can get them. On large enough books, a
+  schedule, a rollforward or a preview is refused with 507. REVIEWS.md has the sizes.
+- They say what a close has given once it ends, and that later sales can't prolong it. That it does
+  run to its end, and goes on after a restart, is only tested.
+- Each valid curve, sale, cancellation and removal is proved to be accepted. So is the next month's
+  close once that month is over, and never sooner. That a route passes on just what was sent and does
+  nothing else, that a sale can't be dated in the future, and that the first month to close is no
+  earlier than the first sale's, is only tested.
 
 **Checked on every change, and tested:** only the right team makes each kind of change, months close
 in order, and a curve changes only after its line's sales and closes. The months' earned totals,
@@ -134,7 +135,8 @@ refunded totals and counts, taken together, are also checked against the contrac
 - Shutdowns, crashes, power losses and disk faults during a close, and requests that race one.
 - That a removal outlasts a restart, and isn't made again when it's repeated with its key.
 - What the replies and the CSV show, including that a closed month's schedule stays the same.
-- That a query picks the right months and lines for a rollforward, in order, and refuses bad ones.
+- That a rollforward has the months and lines that were asked for, in order, and has every line if
+  none is named. That a bad query is refused.
 - That a preview gives what the upload then does. It runs the upload's own code on a copy of the
   books. The compiler checks that it saves nothing, and that a report doesn't either.
 - That the proofs' formulas for earnings, refunds and the current amount are those in NOTES.md. A
