@@ -1,5 +1,59 @@
 # Reviews
 
+## 2027-01-07, of e04b7e7
+A second look at the same code, where the review below didn't look. One small bug, and no wrong
+figure or lost data. That review's two bugs are still open.
+
+### Bugs
+1. **A close stops for as long as the clock is set back.** This was seen in a test that ran the
+   committed `main` on a simulated clock and disk, since the machine's own clock wasn't to be moved.
+   - Input: with `CLOSE_BATCH=2`, upload `[250000, 500000, 1000000]` from 2026-01-01, and sell 100
+     contracts of 1000 on that day. On 2027-03-01, send `POST /months/2026-01/close`. Cut the power
+     while it's closing, and restart with the clock 8 hours earlier, as when one that was wrong is
+     corrected.
+   - Right answer: `closed` within seconds, as it is when the clock stays put. January ended over a
+     year ago by either clock, and README.md says that a close goes on by itself after a restart.
+   - What it did: it was still `closing` 7 hours later, with `/healthz` at 200. Sending the close
+     again (202) and restarting again didn't move it. Its schedule and February's close were 409
+     `still_closing`. It ended, with the right totals, once the 8 hours had passed.
+   - It needs no restart: setting the clock back an hour during a close stopped it for that hour.
+
+### For the owner to decide
+All were tried on the built server, with the curve `[100000, 400000, 800000, 1000000]` at sale.
+- **A cancellation that refunds nothing can bring years of revenue forward.** A sale of 12000 on
+  2026-04-01 was refitted the next day to an even 120 months, so September's forecast was 101.
+  Canceling it as of 2026-09-10 refunded 0, and made that 11501. Any seller can do this.
+- **A removal that's sent again with no key takes out the corrected sale.** W-2 was removed at
+  999900, and another seller entered it again at 9999. The first seller's repeat was 200, and
+  removed that.
+- **A first close in the wrong year can't be skipped.** With a curve that went back far enough, a
+  sale typed as 0026-01-10 made that month the next to close. Once it was closed, closing 2026-01
+  was 409 `out_of_order`, with 23,999 months to close first.
+- **NOTES.md names the wrong month for a reversal.** It says "the first month that's still open".
+  With February open, a cancellation as of 2026-03-10 had its −7200 in March, where it's booked.
+  That's what README.md says, so the note looks to be at fault.
+- **An `Idempotency-Key` has two effects that README.md doesn't give.** A close that's sent again
+  with its key stays 202 `closing` after it has ended, so a client that polls that way doesn't see
+  it end. And after 100,000 keyed sales in a day, that seller's keyed sales and cancellations were
+  429 `too_many`, with a `Retry-After` of 24 hours. Loading an existing book could meet that.
+- **`/healthz` is 200 when nothing can be saved,** as when the data folder had been replaced and
+  each sale was 503.
+
+### What else was tried, and held
+- Disk writes that failed partway through a close. It went on by itself once they worked, and gave
+  the same schedule. So did five copies of the data folder that were taken during a close.
+- The data folder, and then its files, replaced while in use. No write was accepted and then lost.
+- Memory filled by sales. A removal and a cancellation still worked, a close was refused with 507
+  and a report with 503, and the server restarted within the same limit.
+- 7,273 refits of one line: 10,000 contracts closed in 14 s, even in batches of 1,000. 100,000 lines:
+  a close took under 2 s. 1,500,000 contracts in 20 lines: a report of 120 months took 8 s.
+- README.md's example, its sizes for 3,000 and 6,000 lines, and its memory for five years of closes,
+  which was no more after a kill and a restart.
+- Paging through contracts while others were sold and removed, and through 601 months. Ids and lines
+  that differ only by case or a last character, or that look like numbers or routes.
+- Repeated and unknown fields, a body cut short, odd paths, one name in two teams, one key from two
+  sellers, 3,000 wrong tokens, bad settings, and a time zone in which it was already tomorrow.
+
 ## 2027-01-07, of 4c32ed2
 Two bugs, both on books of over a million contracts. No wrong figure was found.
 
