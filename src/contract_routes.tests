@@ -332,3 +332,47 @@ test "when two removals race a cancellation, one succeeds, and nothing is left" 
     expect listed() == ["W-1,12000"]
   })
 }
+
+const spring = "first=2026-01&last=2026-03"
+
+fn refund_a_washer() {
+  _ = upload("washers", "2025-01-01", [100_000, 400_000, 800_000, 1_000_000])
+  _ = sell("W-1", "washers", 12_000, "2026-01-01")
+  expect cancel("W-1", "2026-03-10").int_at("cancellation.refund_cents") == 7200
+}
+
+test "a canceled sale can't be removed, so it can't be sold and refunded again" {
+  with_server(() => {
+    refund_a_washer()
+    expect_refusal(remove("W-1"), 409, "already_canceled")
+    expect_refusal(sell("W-1", "washers", 12_000, "2026-01-01"), 409, "id_taken")
+    expect_refusal(cancel("W-1", "2026-03-10"), 409, "already_canceled")
+    expect report_rows(spring) == [
+      "2026-01,forecast,washers,0,12000,1200,0,10800,10800",
+      "2026-02,forecast,washers,10800,0,3600,0,7200,7200",
+      "2026-03,forecast,washers,7200,0,0,7200,0,0",
+    ]
+  })
+}
+
+// One is refunded in full, and the other not at all.
+fn cancel_february_sales() {
+  for (id, date, refund) in [("W-2", "2026-02-03", 5000), ("W-3", "2026-06-20", 0)] {
+    _ = sell(id, "washers", 5000, "2026-02-03")
+    expect cancel(id, date).int_at("cancellation.refund_cents") == refund
+  }
+}
+
+test "a canceled sale stays whatever its refund, and a close that has begun is the first reason" {
+  with_server(() => {
+    refund_a_washer()
+    cancel_february_sales()
+    contracts = accountant().get("/contracts").body
+    for id in ["W-2", "W-3"] { expect_refusal(remove(id), 409, "already_canceled") }
+    expect accountant().get("/contracts").body == contracts
+
+    _ = close("2026-01")
+    expect_refusal(remove("W-1"), 409, "month_closed")
+    expect_refusal(remove("W-2"), 409, "already_canceled")
+  })
+}
