@@ -358,6 +358,13 @@ pub State is saved_state.Stored {
       tx.keeps_rule("a contract keeps its terms, its earnings and its refund", history_kept)
     proved require kept_history
 
+    refunds_stay = contracts.all_changes(before.contracts, (_, was, now) => {
+      was?.cancellation is none or now?.cancellation == was?.cancellation
+    })
+
+    kept_refunds = tx.keeps_rule("a refund never changes, and never leaves the books", refunds_stay)
+    proved require kept_refunds
+
     posted_by_close = contracts.all_changes(before.contracts, (_, was, now) => {
       later = now else return true
       every month, _ in later.earned {

@@ -65,11 +65,18 @@ test "only sales add or cancel a contract" {
 test "only sales remove a contract" {
   var sold = books()
   add_sale(edit sold)
-  if each(false, true) { cancel(edit sold, "W-3", "2026-02") }
   expect broken_by(:sales, state => state.contracts.remove("W-3"), sold) == ""
 
   team = each(Team.finance, Team.actuaries)
   expect broken_by(team, state => state.contracts.remove("W-3"), sold).contains("only sales")
+}
+
+test "a refund never leaves the books, even while its month is open" {
+  var refunded = books()
+  add_sale(edit refunded)
+  cancel(edit refunded, "W-3", "2026-02")
+  expect broken_by(:sales, state => state.contracts.remove("W-3"), refunded)
+    .contains("never leaves the books")
 }
 
 test "a sale has the curve in force on its date" {
