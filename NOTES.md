@@ -1,13 +1,7 @@
 # Notes
 
 ## Open questions
-- **How should a mistaken sale be corrected once a close has taken it in?** The ticket lets any sale
-  be removed, but removing that one would change a month's schedule, totals and rollforward, against
-  rules 3, 6 and 8. So it's refused, and can only be canceled. Correcting it would take a new kind
-  of entry in an open month.
-- **Should a sale whose refund was really paid be removable?** The books can't tell it from a
-  mistake that was canceled to get rid of it, so both are, until a close takes the sale in. The
-  refund goes with it, and a new sale with that id can be canceled in its turn.
+None.
 
 ## Rules that must always hold
 1. A stored curve never decreases, and ends at exactly one million.
@@ -15,7 +9,8 @@
 3. What a closed month earned never changes, whatever is refitted, sold, canceled or removed
    afterward.
 4. A refund is the price minus what the curve in force at sale had earned by the cancellation date.
-   It's never negative, and nobody is refunded twice.
+   It's never negative. A contract is refunded at most once: a recorded refund never changes, and
+   never leaves the books.
 5. No cent is lost or counted twice: in the end, what a contract earned and what was refunded add up
    to its price.
 6. A close that's interrupted and rerun gives exactly the figures of an uninterrupted one.
@@ -43,9 +38,8 @@
   it catches up on all that it would have earned.
 - A cancellation that's reported that late is settled in the first open month too, and its refund is
   still as of its own date.
-- A cancellation takes effect as its day begins, and can't be undone, except by removing its sale.
-  One on the day of the sale refunds the whole price, and one after the curve at sale has ended
-  refunds nothing.
+- A cancellation takes effect as its day begins, and can't be undone. One on the day of the sale
+  refunds the whole price, and one after the curve at sale has ended refunds nothing.
 - A contract's earned total is rounded down to a cent, so a refund is rounded up.
 - If a refit has earned more than a cancellation lets the seller keep, the difference is reversed as
   a *negative* amount in the first month that's still open.
@@ -56,9 +50,12 @@
   months. If nothing is left of the new curve, it's all earned at the next anniversary.
 - A contract has no term. Only its curves say how long it earns, so a longer or shorter refit
   lengthens or shortens that.
-- A sale can be removed until the close of the month that it's booked in begins, even if it's
-  canceled or was reported late. The books are then as if it had never been recorded, and its id is
-  free. From then on, removing it is 409 `month_closed`, even if it has earned nothing.
+- A sale can be removed until the close of the month that it's booked in begins, even if it was
+  reported late. The books are then as if it had never been recorded, and its id is free.
+- Once that close has begun, the sale stays, even if it's mistaken or has earned nothing, and can
+  only be canceled. Removing it is 409 `month_closed`, whether or not it's canceled.
+- A canceled sale stays too, whatever the cancellation's date or refund. Until that close begins,
+  removing it is 409 `already_canceled`.
 - A mistaken curve can't be withdrawn. It can be replaced, but only while no sale or close has
   reached its date. A refit under a misspelled name starts a new line, and leaves the real one as it
   was.

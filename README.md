@@ -36,8 +36,8 @@ and forecasts February and March.
 | `POST /contracts` | sales | Records a sale, with the curve in force on `sold_on` |
 | `GET /contracts`, `GET /contracts/:id` | any | Shows contracts, with what each has earned by month |
 | `GET /contracts/:id/refund?date=…` | any | Says what canceling on that date would refund |
-| `POST /contracts/:id/cancel` | sales | Cancels as of `date`, and gives the refund |
-| `DELETE /contracts/:id` | sales | Removes a sale that was entered by mistake, along with any cancellation, and frees its id. It gives the contract as it was, or 409 `month_closed` once the close of its `booked_in` month has begun |
+| `POST /contracts/:id/cancel` | sales | Cancels as of `date`, and gives the refund. That can't be undone |
+| `DELETE /contracts/:id` | sales | Removes a sale that was entered by mistake, frees its id, and gives the contract as it was. It's 409 `month_closed` once the close of its `booked_in` month has begun, and otherwise 409 `already_canceled` if it's canceled |
 | `POST /months/:month/close` | finance | Closes a month: 202 while that's under way, and 200 once it's done. It goes on by itself after a restart, and is safe to send again |
 | `GET /months`, `GET /months/:month` | any | Shows each close's status and totals. The list also has `next_to_close` |
 | `GET /months/:month/schedule.csv` | any | Exports a closed month's schedule |
@@ -83,8 +83,9 @@ on once the server is restarted with more.
 - A sale or a cancellation is booked in its own month if that's open, and otherwise in the first
   that is.
 - A stored refund is the price minus what the curve at sale had earned by the cancellation date, and
-  is never negative. A contract has at most one refund, which never changes. But removing the sale
-  removes its refund too, so a sale that's entered again can be refunded again.
+  is never negative.
+- A cancellation can't be undone, and a contract is refunded at most once: a recorded refund never
+  changes, and never leaves the books.
 - A sale can be removed only until the close of the month that it's booked in begins, so no schedule
   ever has a sale that's later removed.
 - Removing a sale takes out that contract, and changes no other, no curve and no close. A removal

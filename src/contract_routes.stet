@@ -177,9 +177,11 @@ fn delete_contract(by: Seller, request: Request, id: Code) -> Response {
 
 // Returns the contract as it was.
 fn remove_sale(edit state: State, id: Code) -> Contract {
-  // Any sale can be removed while the month that it's booked in is open.
+  // Any sale that isn't canceled can be removed while the month that it's booked in is open.
   claim succeeds
-    == ((old state).contracts.row(id) is some(was) and (old state).is_open(was.booked_in))
+    == ((old state).contracts.row(id) is some(was)
+      and was.cancellation is none
+      and (old state).is_open(was.booked_in))
   claim if succeeds {
     identical((old state).contracts.row(id), some(result)) and state.contracts.row(id) is none
   }
@@ -200,9 +202,10 @@ fn remove_sale(edit state: State, id: Code) -> Contract {
     fail error.conflict("a sale can be removed only while its month is open", code: "month_closed")
   }
 
+  if contract.cancellation is not none { fail refusal_for(:already_canceled) }
+
   // Only damaged books could have a close's figures for a sale that no close has taken in.
   is_sound = contract.earned.is_empty()
-    and not (contract.cancellation is some(canceled) and canceled.booked_in < contract.booked_in)
   prove if has_right_figures(state) { is_sound }  // so no change can lead to this panic
   if not is_sound {
     panic("a contract is in no close before the month that it's booked in")

@@ -127,10 +127,9 @@ fn correct_the_price() {
   expect sell("W-2", "washers", 9999, "2026-01-20").status() == 201
 }
 
-test "a sale that's removed is gone, even if it was canceled first" {
+test "a sale that's removed is gone" {
   with_server(() => {
     mistype_a_price()
-    if each(false, true) { _ = cancel("W-2", each("2026-01-20", "2026-02-25")) }
     shown = accountant().get("/contracts/W-2")
     removed = remove("W-2")
     expect removed.status() == 200 and removed.body == shown.body
@@ -161,7 +160,6 @@ test "a removed sale can be entered again" {
 test "a new sale inherits nothing from the removed one whose id it has" {
   with_server(() => {
     mistype_a_price()
-    _ = cancel("W-2", "2026-01-20")
     _ = remove("W-2")
     _ = upload("dryers", "2026-02-01", [500_000, 1_000_000])
     _ = sell("W-2", "dryers", 800, "2026-02-01")
@@ -319,17 +317,21 @@ test "whatever fails during a removal, the sale is there whole or not at all" {
   })
 }
 
-test "when two removals race a cancellation, one succeeds, and nothing is left" {
+test "when two removals race a cancellation, only one of the three succeeds" {
   with_server(() => {
     mistype_a_price()
     (removals, canceled) = simulate(only: [], () => {
       tasks.all(() => tasks.map_index(2, _ => remove("W-2")), () => cancel("W-2", "2026-01-20"))
     })
 
-    expect removals.map(reply => reply.status()).sorted() == [200, 404]
-    expect canceled.status()
-      == if removals.any(reply => reply.contains("refund_cents")) { 200 } else { 404 }
-    expect listed() == ["W-1,12000"]
+    if canceled.status() == 200 {
+      for removal in removals { expect_refusal(removal, 409, "already_canceled") }
+      expect accountant().get("/contracts/W-2").body == canceled.body
+    } else {
+      expect canceled.status() == 404
+      expect removals.map(reply => reply.status()).sorted() == [200, 404]
+      expect listed() == ["W-1,12000"]
+    }
   })
 }
 

@@ -6,8 +6,9 @@
 //   has begun. `State.rules` refuses those, and it's proved that no route or job tries.
 // - A contract earns more than its price, or has a refund that isn't what the curve at sale gives.
 //   The claims on `Contract` rule those out.
-// - A closed month's figures change, or a contract is refunded twice. `State.rules` refuses those,
-//   and it's proved that no route or job tries.
+// - A closed month's figures change, or a refund changes or leaves the books, so that a contract
+//   could be refunded twice. `State.rules` refuses those, and it's proved that no route or job
+//   tries.
 // - A sale is removed by another team, or once its month's close has begun. `State.rules` refuses
 //   those, and it's proved that no route or job tries the second.
 // - A removal changes another contract or a curve, or a new sale inherits from a removed one. The

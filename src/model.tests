@@ -3,8 +3,8 @@
 import random
 import server/scenarios { kill, power_loss, set_disk_fault, start }
 import ./scenes {
-  accountant, cancel, close, json_rows, preview, remove, report_rows, schedule_rows, sell,
-  start_close, upload, with_server,
+  accountant, cancel, close, expect_refusal, json_rows, preview, remove, report_rows, schedule_rows,
+  sell, start_close, upload, with_server,
 }
 
 with scenarios
@@ -74,7 +74,7 @@ data Books {
   closes: List<Figures> = [],
   interrupted_closes: Int = 0,
   removed_ids: List<Text> = [],
-  refused_removals: Int = 0,
+  refused_removals: Set<Text> = Set(),  // their codes
 }
 
 fn Books.fit_on(self, line: Str, day: Day) -> Fit? {
@@ -181,13 +181,19 @@ fn Books.cancel(edit self, at: Int, day: Day) {
   policy.last_month = last_month
 }
 
-// A sale is forgotten, unless that would take a row out of a month's schedule.
+// A sale is forgotten, unless that would take a row out of a month's schedule, or lose a refund.
 fn Books.remove(edit self, at: Int) {
   id = copy @policies[at].id
   reply = remove(id)
   if @closes.any(figures => figures.rows.any(row => row.contains(",{id},"))) {
-    expect reply.status() == 409
-    @refused_removals += 1
+    expect_refusal(reply, 409, "month_closed")
+    @refused_removals.add("month_closed")
+    return
+  }
+
+  if @policies[at].refund is not none {
+    expect_refusal(reply, 409, "already_canceled")
+    @refused_removals.add("already_canceled")
     return
   }
 
@@ -392,11 +398,11 @@ test "some of the model's books have a leap day, several lines and an interrupte
   })
 }
 
-test "some of the model's books have a refused removal, and a removed sale's id that's used again" {
+test "some of the model's books have each kind of refused removal, and a removed id that's used again" {
   set_time_limit(120s)
   with_server(() => {
     books = run_books(2, 2023)
-    expect books.refused_removals > 0
+    expect books.refused_removals == Set.of(["month_closed", "already_canceled"])
     expect books.policies.any(policy => policy.id != "M" and books.removed_ids.has(policy.id))
   })
 }
