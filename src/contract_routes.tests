@@ -2,7 +2,7 @@ import tasks
 import server/scenarios { anonymous, kill, power_loss, start }
 import ./scenes {
   accountant, actuary, cancel, close, earned_by_month, expect_refusal, get_report, preview, remove,
-  report_rows, schedule_rows, sell, seller, start_close, upload, with_server,
+  report_rows, schedule_rows, sell, sell_with_key, seller, start_close, upload, with_server,
 }
 
 with scenarios
@@ -288,18 +288,6 @@ test "a removal that's sent again with its key leaves the new sale alone" {
   })
 }
 
-test "a sale that's sent again with its key stays removed" {
-  with_server(() => {
-    sell_washer()
-    keyed = seller().with_header("idempotency-key", "enter-W-2")
-    sale = `{"id":"W-2","line":"washers","price_cents":999900,"sold_on":"2026-01-20"}`
-    _ = keyed.post("/contracts", sale)
-    _ = remove("W-2")
-    expect keyed.post("/contracts", sale).status() == 201
-    expect listed() == ["W-1,1000"]
-  })
-}
-
 test "whatever fails during a removal, the sale is there whole or not at all" {
   with_server(() => {
     mistype_a_price()
@@ -376,5 +364,53 @@ test "a canceled sale stays whatever its refund, and a close that has begun is t
     _ = close("2026-01")
     expect_refusal(remove("W-1"), 409, "month_closed")
     expect_refusal(remove("W-2"), 409, "already_canceled")
+  })
+}
+
+fn sell_w4(key: Str, price: Int) -> scenarios.Reply {
+  sell_with_key(key, "W-4", "washers", price, "2026-01-01")
+}
+
+test "a removed sale that's sent again with its key is refused, and stays removed" {
+  with_server(() => {
+    refund_a_washer()
+    first = sell_w4("k1", 8000)
+    again = sell_w4("k1", 8000)
+    expect first.status() == 201 and again.status() == 201 and again.body == first.body
+    expect remove("W-4").status() == 200
+
+    if each(false, true) {
+      kill()
+      start([])
+    }
+
+    refused = sell_w4("k1", 8000)
+    expect_refusal(refused, 409, "sale_removed")
+    expect refused.text_at("message").contains("new key")
+    expect accountant().get("/contracts/W-4").status() == 404
+    expect listed() == ["W-1,12000"]
+  })
+}
+
+test "a corrected sale takes a new key, and only that one gets its first reply" {
+  with_server(() => {
+    refund_a_washer()
+    cancel_february_sales()
+    _ = sell_w4("k1", 8000)
+    _ = remove("W-4")
+
+    expect_refusal(sell_w4("k1", 9000), 409, "key_reused")
+    corrected = sell_w4("k2", 9000)
+    expect corrected.status() == 201
+    expect_refusal(sell_w4("k1", 8000), 409, "sale_removed")
+    expect accountant().get("/contracts/W-4").int_at("price_cents") == 9000
+
+    _ = close("2026-01")
+    again = sell_w4("k2", 9000)
+    expect again.status() == 201 and again.body == corrected.body
+    expect schedule_rows("2026-01") == [
+      "2026-01,W-1,washers,12000,1200,0,1200,10800",
+      "2026-01,W-4,washers,9000,900,0,900,8100",
+    ]
   })
 }

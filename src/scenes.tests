@@ -31,9 +31,18 @@ pub fn preview(line: Str, effective: Str, points: [Int], query: Str) -> Reply {
   actuary().post("/lines/{line}/curves/{effective}/preview?{query}", curve_body(points))
 }
 
-pub fn sell(id: Str, line: Str, price: Int, sold_on: Str) -> Reply {
+fn sale_body(id: Str, line: Str, price: Int, sold_on: Str) -> Text {
   body = json.object().put("id", id).put("line", line).put("price_cents", price)
-  seller().post("/contracts", body.put("sold_on", sold_on).finish())
+  body.put("sold_on", sold_on).finish()
+}
+
+pub fn sell(id: Str, line: Str, price: Int, sold_on: Str) -> Reply {
+  seller().post("/contracts", sale_body(id, line, price, sold_on))
+}
+
+pub fn sell_with_key(key: Str, id: Str, line: Str, price: Int, sold_on: Str) -> Reply {
+  keyed = seller().with_header("idempotency-key", key)
+  keyed.post("/contracts", sale_body(id, line, price, sold_on))
 }
 
 pub fn expect_refusal(reply: Reply, status: Int, code: Str) {
