@@ -23,6 +23,7 @@ None.
 10. Only sales staff remove a sale, and that changes no other contract and no curve.
 11. A removed sale stays removed after a restart, and a new sale with its id inherits nothing from
     it.
+12. A sale that's answered 201 is in the books.
 
 ## Other rules
 - One server keeps one seller's books. Actuaries upload and preview curves, sales staff record,

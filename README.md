@@ -46,8 +46,13 @@ and forecasts February and March.
 | `POST /lines/:line/curves/:effective/preview?first=…&last=…` | actuaries | Takes an upload's body, and gives the line's rollforward `before` and `after` it. It saves nothing, and refuses what the upload would |
 | `GET /healthz` | no token | Says that the server is ready |
 
-A list takes `limit` (up to 200) and `from`, which is the `next` of the page before. A write may have
-an `Idempotency-Key` header. An error is `{"error": code, "message": text}`.
+A list takes `limit` (up to 200) and `from`, which is the `next` of the page before. An error is
+`{"error": code, "message": text}`.
+
+A write may have an `Idempotency-Key` header. A repeat then gets the first reply and changes nothing,
+and a different request under a used key is 409 `key_reused`.
+- A sale gets its first reply only while the books have a contract with that id, line, price and
+  date. Otherwise it's 409 `sale_removed`, and has to be entered with a new key.
 
 A rollforward is `{"months": [{"month", "status", "lines", "total"}]}`, where `status` is `closed`
 or `forecast`. Each of `lines` has its `line` and these amounts, and `total` has their sums. A line
@@ -135,6 +140,7 @@ refunded totals and counts, taken together, are also checked against the contrac
 **Only tested:**
 - Shutdowns, crashes, power losses and disk faults during a close, and requests that race one.
 - That a removal outlasts a restart, and isn't made again when it's repeated with its key.
+- That a sale that's repeated with its key is 201 only while it's in the books.
 - What the replies and the CSV show, including that a closed month's schedule stays the same.
 - That a rollforward has the months and lines that were asked for, in order, and has every line if
   none is named. That a bad query is refused.

@@ -64,10 +64,24 @@ fn refuse_future(date: Date, now: Moment) {
 data NewContract is Json { id: Code, line: Code, price_cents: Cents, sold_on: Date }
 
 fn post_contract(by: Seller, request: Request, new: NewContract) -> Response {
-  database.write(request, by.caller, (state, tx) => {
+  response = database.write(request, by.caller, (state, tx) => {
     refuse_future(new.sold_on, tx.now)
     Created(reply_for(new.id, record_sale(edit state, new))).respond()
   })
+
+  // A key keeps its first reply even once the sale has been removed.
+  if response.is_repeat and not has_sale(database.state(), new) {
+    fail error.conflict("that sale was removed, so enter it with a new key", code: "sale_removed")
+  }
+
+  response
+}
+
+fn has_sale(state: State, new: NewContract) -> Bool {
+  state.contracts.get(new.id) is some(contract)
+    and contract.line == new.line
+    and contract.sale.price == new.price_cents
+    and contract.sale.sold_on == new.sold_on
 }
 
 fn record_sale(edit state: State, new: NewContract) -> Contract {

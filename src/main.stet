@@ -13,6 +13,8 @@
 //   those, and it's proved that no route or job tries the second.
 // - A removal changes another contract or a curve, or a new sale inherits from a removed one. The
 //   claims on `remove_sale` and `record_sale` rule those out.
+// - A sale is answered 201, but isn't in the books. `post_contract` looks before it repeats a
+//   reply, and repeats.tests tries it.
 // - A month's totals differ from its contracts'. proofs/books.stet rules that out, and
 //   `State.rules` checks their sums.
 // - A close leaves a contract out, or a cent is lost or counted twice. proofs/cents.stet rules
