@@ -1,4 +1,5 @@
 // A close that's under way while the machine's clock is moved.
+import random
 import server/scenarios { kill, move_clock, set_disk_fault, start, wait }
 import ./scenes {
   accountant, earned_by_month, schedule_rows, sell, start_close, upload, with_server,
@@ -48,5 +49,38 @@ test "a close goes on when the clock goes back an hour" {
     set_disk_fault(:ok)
     wait(3s)
     expect_closed(100)
+  })
+}
+
+// From a small correction to a machine that has forgotten the year.
+const clock_steps: List<Duration> = [2s, 30s, 2m, 8h, 9000h, 500_000h]
+
+test "a close ends within seconds, wherever the clock goes and whatever else stops it" (seed: u64) {
+  set_time_limit(120s)
+  with_server(() => {
+    var rng = random.new(seed), clock_error = 0s
+    begin_close(20)
+    for _ in 0..=rng.below(4) {
+      has_fault = rng.below(3) == 0
+      if has_fault {
+        set_disk_fault(:full, optional: true)
+        wait(1s)
+      }
+
+      restarts = rng.below(2) == 0
+      if restarts { kill() }
+
+      step = clock_steps[rng.below(clock_steps.size)]
+      next_error = if rng.below(3) == 0 { step } else { -step }
+      move_clock(next_error - clock_error)
+      clock_error = next_error
+      set_disk_fault(:slow(200ms), optional: true)
+      if restarts { start([]) }
+      wait(300ms)
+    }
+
+    set_disk_fault(:ok)
+    wait(10s)
+    expect_closed(20)
   })
 }
