@@ -38,7 +38,7 @@ and forecasts February and March.
 | `GET /contracts/:id/refund?date=…` | any | Says what canceling on that date would refund |
 | `POST /contracts/:id/cancel` | sales | Cancels as of `date`, and gives the refund. That can't be undone |
 | `DELETE /contracts/:id` | sales | Removes a sale that was entered by mistake, frees its id, and gives the contract as it was. It's 409 `month_closed` once the close of its `booked_in` month has begun, and otherwise 409 `already_canceled` if it's canceled |
-| `POST /months/:month/close` | finance | Closes a month: 202 while that's under way, and 200 once it's done. It goes on by itself after a restart, and is safe to send again |
+| `POST /months/:month/close` | finance | Closes a month: 202 while that's under way, and 200 once it's done. It goes on by itself after a restart, wherever the clock is moved, and is safe to send again |
 | `GET /months`, `GET /months/:month` | any | Shows each close's status and totals. The list also has `next_to_close` |
 | `GET /months/:month/schedule.csv` | any | Exports a closed month's schedule |
 | `GET /rollforward?first=…&last=…` | any | Rolls unearned revenue forward by line, over 1 to 120 months. `&line=…` limits it to one line |
@@ -127,7 +127,7 @@ on once the server is restarted with more.
 - They say that the figures are right, and not that you can get them. On large enough books, a
   schedule, a rollforward or a preview is refused with 507. REVIEWS.md has the sizes.
 - They say what a close has given once it ends, and that later sales can't prolong it. That it does
-  run to its end, and goes on after a restart, is only tested.
+  run to its end, even after a restart or when the clock is moved, is only tested.
 - Each valid curve, sale, cancellation and removal is proved to be accepted. So is the next month's
   close once that month is over, and never sooner. That a route passes on just what was sent and does
   nothing else, that a sale can't be dated in the future, and that the first month to close is no

@@ -6,6 +6,9 @@
 // be dated in one. proofs/reruns.stet proves that.
 import error
 import time { YearMonth }
+import server/http
+import server/rules
+import server/store
 import ./proofs/balances { keeps_every_month }
 import ./proofs/books { has_totals, stored_totals, totals_add_up }
 import ./proofs/progress {
@@ -13,7 +16,7 @@ import ./proofs/progress {
   is_next_batch, is_waiting, turn_in,
 }
 import ./proofs/reruns { keeps_entries_due }
-import ./state { Close, Progress, State, Turn, month_number, turn_of }
+import ./state { Close, Progress, State, Turn, database, month_number, turn_of }
 
 // Begins the close of `month`, unless it has already begun.
 pub fn begin(edit state: State, month: YearMonth, now: Moment) {
@@ -49,7 +52,7 @@ pub fn begin(edit state: State, month: YearMonth, now: Moment) {
     fail error.conflict("the month before is still closing", code: "still_closing")
   }
 
-  state.closes.insert(month, Close { progress: Progress { resume_at: now } })
+  state.closes.insert(month, Close { progress: Progress {} })
   proof beginning_keeps_figures(old state, state, month)
 }
 
@@ -101,8 +104,8 @@ pub fn advance(edit state: State, month: YearMonth, batch_size: BatchSize) {
   claim keeps_every_month(old state, state)
   claim if totals_add_up(old state) { totals_add_up(state) }
 
-  var close = state.closes.get(month) else panic("a close that's due is there")
-  progress = close.progress else panic("a close that's due is in progress")
+  var close = state.closes.get(month) else panic("the close has begun")
+  progress = close.progress else panic("the close hasn't ended")
   ids = next_batch(state, month, progress.last_turn, batch_size)
   last_turn =
     ids.last().map(id => turn_of(id, state.contracts.get(id) else panic("the walk just found it")))
@@ -136,8 +139,20 @@ pub fn advance(edit state: State, month: YearMonth, batch_size: BatchSize) {
     state.contracts.put(id, contract)
   }
 
-  close.progress =
-    last_turn.map(turn => Progress { last_turn: turn, resume_at: progress.resume_at + 1ms })
+  close.progress = last_turn.map(turn => Progress { last_turn: turn })
   state.closes.put(month, close)
   proof batch_keeps_figures(old state, state, month, ids)
+}
+
+fn has_work() -> Bool { database.state().month_in_progress() is not none }
+
+// Takes each close that has begun to its end, until the server stops. It waits for a close and not
+// for a time, as `jobs.when_due` would, since the clock may be set back. If a batch fails, the
+// server logs why and runs this again.
+pub fn run(batch_size: BatchSize) {
+  while store.on_sync.wait_until(forever, has_work) and not http.is_stopping() {
+    http.finish_before_shutdown(() => database.change(rules.no_caller(), (state, _) => {
+      if state.month_in_progress() is some(month) { advance(edit state, month, batch_size) }
+    }))
+  }
 }

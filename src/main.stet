@@ -21,8 +21,8 @@
 //   those out.
 // - An interrupted close comes back to other figures. proofs/reruns.stet rules that out, and
 //   closing.tests and shutdown.tests try it.
-// - A close never ends. The claim on `closing.advance` keeps later sales from prolonging one, and
-//   batch_size.tests sees that each batch can be saved.
+// - A close never ends. The claim on `closing.advance` keeps later sales from prolonging one,
+//   batch_size.tests sees that each batch can be saved, and clock.tests that none waits for a time.
 // - A rollforward doesn't balance, differs from a closed month's schedule, changes for a closed
 //   month, or forecasts what the closes then don't give. proofs/balances.stet rules those out.
 // - A preview saves its curve, or differs from the upload. It's a read, which can't save, and runs

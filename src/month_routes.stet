@@ -3,7 +3,6 @@ import error
 import json { Json }
 import time { YearMonth }
 import server/http { Request, Response, SignedIn }
-import server/jobs
 import server/verbs { Verbs }
 import ./access { Accountant }
 import ./closing
@@ -14,13 +13,7 @@ pub fn add_routes(edit router: http.Router<Text>, batch_size: closing.BatchSize)
   router.write("POST /months/:month/close", close_month)
   router.read("GET /months", list_months)
   router.read("GET /months/:month", get_month)
-  router.background(() => {
-    jobs.when_due(
-      database,
-      state => state.closes.times(it => it.resumes),
-      (state, _, month) => { closing.advance(edit state, month, batch_size) },
-    )
-  })
+  router.background(() => closing.run(batch_size))
 }
 
 type Status = closing | closed

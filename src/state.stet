@@ -48,27 +48,19 @@ pub ContractIndexes is store.Indexes<Text, Contract> {
 }
 
 // How far a close has got. `last_turn` is none until its first batch.
-pub data Progress { last_turn: Turn? = none, resume_at: Moment }
+pub data Progress { last_turn: Turn? = none }
 
 // A close that was saved with a `last_id` starts over, and passes by what it has already posted.
-pub Progress is store.Row { removed = ["last_id"] }
+pub Progress is store.Row { removed = ["last_id", "resume_at"] }
 
 // A month whose close has begun, with its totals so far. It's closed once `progress` is none.
 pub data Close { progress: Progress?, contracts: Int = 0, earned: Int = 0, refunded: Int = 0 }
-
-pub data CloseIndexes { resumes: store.Due }
-
-pub CloseIndexes is store.Indexes<YearMonth, Close> {
-  fn add_keys(edit self, _month: YearMonth, close: Close) {
-    @resumes.add(close.progress?.resume_at)
-  }
-}
 
 pub type State {
   // By product line, and the date from which the curve is in force.
   pub curves: store.Table<(Text, Date), Curve> = store.Table(),
   pub contracts: store.Table<Text, Contract, store.InMemory, ContractIndexes> = store.Table(),
-  pub closes: store.Table<YearMonth, Close, store.InMemory, CloseIndexes> = store.Table(),
+  pub closes: store.Table<YearMonth, Close> = store.Table(),
 }
 
 pub State is store.Tables

@@ -106,7 +106,7 @@ test "a sale or a cancellation is booked in the first open month" {
 }
 
 fn add_close(edit state: State, month: Str) {
-  state.closes.put(month_of(month), Close { progress: Progress { resume_at: now } })
+  state.closes.put(month_of(month), Close { progress: Progress {} })
 }
 
 test "finance closes one month at a time, in order" {
