@@ -1,9 +1,10 @@
 // Tests of the server as a whole. The first two find each route by themselves.
 import server/access_test { Customer }
 import server/request_search
-import server/scenarios { run_command }
+import server/scenarios { run_command, served_routes }
 import ./scenes {
-  accountant, actuary, cancel, close, get_schedule, sell, seller, upload, with_server,
+  accountant, actuary, cancel, close, get_schedule, preview, remove, schedule_rows, sell, seller,
+  upload, with_server,
 }
 
 with scenarios
@@ -49,5 +50,49 @@ test "the server won't start if two teams share a token" {
     )
 
     expect ended.exit_code == 2
+  })
+}
+
+// The same routes, with so little memory for a request that a few thousand contracts don't fit.
+fn serve_small_requests() {
+  tokens = access.Tokens.from_env()
+  with saved_state.Store = database.open() {
+    http.serve(
+      "127.0.0.1",
+      scenarios.port,
+      http.Config { memory: 512 << 10 },
+      request => tokens.sign_in(request),
+      http.coded_errors,
+      router => add_routes(edit router, max_batch_size),
+      store: database.upkeep(),
+    )
+  }
+}
+
+fn main_with_small_requests() -> u8 {
+  serve_small_requests() catch _ { return 1 }
+  0
+}
+
+test "no route needs memory for every contract" {
+  set_time_limit(120s)
+  scenarios.run(main_with_small_requests, settings: scenes.server_settings, () => {
+    (line, ids) = ("l".repeat(100), List.filled_by(5000, number => number.zero_pad(100)))
+    _ = upload(line, "2026-01-01", [400_000, 1_000_000])
+    for id in ids { _ = sell(id, line, 1000, "2026-01-01") }
+    _ = close("2026-01")
+
+    query = "first=2026-01&last=2026-12&date=2026-02-01"
+    for (method, pattern) in served_routes() {
+      if method != "GET" { continue }
+      path = pattern.replace(":line", line).replace(":id", ids[0]).replace(":month", "2026-01")
+      expect accountant().get("{path}?{query}").status() == 200
+    }
+
+    expect preview(line, "2026-02-01", [1_000_000], query).status() == 200
+    expect upload(line, "2026-02-01", [1_000_000]).status() == 201
+    expect cancel(ids[0], "2026-02-01").status() == 200
+    expect sell("late", line, 1000, "2026-01-01").status() == 201 and remove("late").status() == 200
+    expect schedule_rows("2026-01") == ids.map(id => "2026-01,{id},{line},1000,400,0,400,600")
   })
 }
