@@ -24,7 +24,7 @@ None.
 11. A removed sale stays removed after a restart, and a new sale with its id inherits nothing from
     it.
 12. A sale that's answered 201 is in the books.
-13. A close that has begun ends, whatever the clock does.
+13. A close that has begun ends, whatever the clock does, and its schedule can then be exported.
 
 ## Other rules
 - One server keeps one seller's books. Actuaries upload and preview curves, sales staff record,

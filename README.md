@@ -40,7 +40,7 @@ and forecasts February and March.
 | `DELETE /contracts/:id` | sales | Removes a sale that was entered by mistake, frees its id, and gives the contract as it was. It's 409 `month_closed` once the close of its `booked_in` month has begun, and otherwise 409 `already_canceled` if it's canceled |
 | `POST /months/:month/close` | finance | Closes a month: 202 while that's under way, and 200 once it's done. It goes on by itself after a restart, wherever the clock is moved, and is safe to send again |
 | `GET /months`, `GET /months/:month` | any | Shows each close's status and totals. The list also has `next_to_close` |
-| `GET /months/:month/schedule.csv` | any | Exports a closed month's schedule |
+| `GET /months/:month/schedule.csv` | any | Exports a closed month's schedule, whole and in order of id, however many contracts it has |
 | `GET /rollforward?first=…&last=…` | any | Rolls unearned revenue forward by line, over 1 to 120 months. `&line=…` limits it to one line |
 | `GET /rollforward.csv?first=…&last=…` | any | Exports the same rows, without totals |
 | `POST /lines/:line/curves/:effective/preview?first=…&last=…` | actuaries | Takes an upload's body, and gives the line's rollforward `before` and `after` it. It saves nothing, and refuses what the upload would |

@@ -1,16 +1,19 @@
 // A closed month's recognition schedule, as CSV for the ledger.
 import csv
 import error
+import tasks
 import time { YearMonth }
-import server/http { Request, Response, SignedIn }
+import server/http { SignedIn }
 import server/sheets
 import server/verbs { Verbs }
 import ./contract { Contract }
 import ./proofs/books { earned_in, refunded_in }
-import ./state { database }
+import ./state { State, database }
 
 pub fn add_routes(edit router: http.Router<Text>) {
-  router.read("GET /months/:month/schedule.csv", download)
+  // An export may pass any number of contracts that aren't in its month, with nothing to send. It
+  // lets other requests in between its batches.
+  router.any_cpu(group => group.stream("GET /months/:month/schedule.csv", download))
 }
 
 data Line {
@@ -54,19 +57,37 @@ fn line_for(id: Str, contract: Contract, month: YearMonth) -> Line? {
   }
 }
 
-fn download(_: SignedIn<Text>, request: Request, month: YearMonth) -> Response {
-  database.read(request, state => {
-    if error.found(state.closes.get(month)).progress is not none {
-      fail error.conflict("the month is still closing", code: "still_closing")
-    }
+// How many contracts an export looks at before it sends their lines.
+const batch_size = 200
 
-    var sheet = csv.Writer.for_programs(',')
+// Writes the lines of the next contracts, and returns the last one's id, or none if none was left.
+fn write_batch(state: State, month: YearMonth, after: Text?, edit sheet: csv.Writer) -> Text? {
+  var last: Text? = none
+  for row in state.contracts.all().after(after).limit(batch_size) {
+    last = row.key()
+    line = line_for(row.key(), row.value(), month) else continue
+    sheet.write_record(line) catch _ { panic("a line has only plain cells") }
+  }
+
+  last
+}
+
+// Each batch reads the books afresh, so a slow client holds nothing up. They still make one
+// schedule, since a closed month's lines never change, come or go.
+fn download(_: SignedIn<Text>, edit out: http.Stream, month: YearMonth) {
+  if error.found(database.state().closes.get(month)).progress is not none {
+    fail error.conflict("the month is still closing", code: "still_closing")
+  }
+
+  var sheet = csv.Writer.for_programs(',')
+  out.send_with(sheets.download("schedule-{month}.csv", copy sheet), to => {
     sheet.write_header<Line>()
-    for row in state.contracts.all() {
-      line = line_for(row.key(), row.value(), month) else continue
-      sheet.write_record(line) catch _ { panic("a line has only plain cells") }
+    var last: Text? = none
+    loop {
+      last = write_batch(database.state(), month, last, edit sheet)
+      to.add(sheet.take_text())
+      if last is none { break }
+      if not tasks.yield_now() { fail error.new(503, "the export was canceled") }
     }
-
-    sheets.download("schedule-{month}.csv", sheet)
   })
 }

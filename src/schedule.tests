@@ -1,5 +1,5 @@
 import server/scenarios
-import ./scenes { cancel, close, get_schedule, schedule_rows, sell, upload, with_server }
+import ./scenes { cancel, close, get_schedule, remove, schedule_rows, sell, upload, with_server }
 
 with scenarios
 
@@ -41,5 +41,28 @@ test "a schedule stays the same through later refits, sales and cancellations" {
       "2026-02,W-1,washers,1000,-100,1000,0,0",
       "2026-02,W-2,washers,2000,0,0,0,2000",
     ]
+  })
+}
+
+test "a schedule goes on past whole batches of later sales, even as they come and go" {
+  set_time_limit(120s)
+  with_server(() => {
+    sell_washers()
+    for number in 0..2 * batch_size {
+      _ = sell("W-1.{number.zero_pad(3)}", "washers", 500, "2026-02-01")
+    }
+
+    _ = close("2026-01")
+
+    // The first batch ends with the sale that's removed.
+    (rows, _) = tasks.all(
+      () => schedule_rows("2026-01"),
+      () => {
+        expect remove("W-1.{(batch_size - 2).zero_pad(3)}").status() == 200
+        expect sell("W-3", "washers", 500, "2026-01-01").status() == 201
+      },
+    )
+
+    expect rows == ["2026-01,W-1,washers,1000,100,0,100,900", "2026-01,W-2,washers,2000,0,0,0,2000"]
   })
 }
