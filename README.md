@@ -67,9 +67,13 @@ curve is 404.
 | `closing_cents` | What's unearned at the month's end |
 | `current_cents` | The part of closing that would be earned in the next twelve months, as things stood then |
 
-On 100,000 contracts with quarterly refits, a report or a preview of 120 months took about 1 s. A
-reply has to fit in a request's 256 MiB, or it's refused with 507. With the longest names and 120
-months, 3,000 lines fit, and 6,000 fit only as CSV.
+The number of contracts is never why a report or a preview is refused, and they have no time limit.
+On 100,000 contracts with quarterly refits, one of 120 months took about 1 s. On 2,000,000, such a
+report took 5 s, and a preview 9 s. The reply itself has to fit in a request's 256 MiB, or it's
+refused with 507. With the longest names and 120 months, 3,000 lines fit, and 6,000 fit only as CSV.
+
+A schedule has no limit on its size, and one of 2,000,000 rows took under 2 s. One of over 64 KB is
+sent in chunks, so if the server stops partway, the download breaks off and has to be asked for again.
 
 A curve has up to 1,200 months, and a price is 0 to 10,000,000,000 cents. An id or a line's name is
 up to 100 letters, digits, dots, dashes and underscores, and begins with a letter or a digit. The
@@ -124,8 +128,8 @@ on once the server is restarted with more.
   crash each change is there whole or not at all.
 - They hold for books that this build has kept from the start. They don't cover data from an earlier
   build, or data that was edited by hand.
-- They say that the figures are right, and not that you can get them. On large enough books, a
-  schedule, a rollforward or a preview is refused with 507. REVIEWS.md has the sizes.
+- They say that the figures are right. That you can get them, however many contracts there are, is
+  only tested.
 - They say what a close has given once it ends, and that later sales can't prolong it. That it does
   run to its end, even after a restart or when the clock is moved, is only tested.
 - Each valid curve, sale, cancellation and removal is proved to be accepted. So is the next month's
@@ -149,6 +153,8 @@ refunded totals and counts, taken together, are also checked against the contrac
 - That the proofs' formulas for earnings, refunds and the current amount are those in NOTES.md. A
   plain model checks every schedule and total, and rollforwards and previews along the way, over
   three product lines, year ends, leap days, removals, and restarts in the middle of a close.
-- That a report of 120 months on 100,000 contracts takes under 30 s.
+- That a report of 120 months on 100,000 contracts takes under 10 s.
+- That no request needs memory for every contract. slow/large_month.stet, which is run by hand,
+  closes a month of 2,000,000, and gets its schedule, its reports and its previews.
 - That the largest batch of the largest contracts can be saved. slow/long_book.stet, which is run by
   hand, closes all 1,200 months of the longest curve.

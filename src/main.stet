@@ -25,6 +25,8 @@
 //   batch_size.tests sees that each batch can be saved, and clock.tests that none waits for a time.
 // - A rollforward doesn't balance, differs from a closed month's schedule, changes for a closed
 //   month, or forecasts what the closes then don't give. proofs/balances.stet rules those out.
+// - A schedule, a report or a preview is refused for its number of contracts. Their routes have no
+//   limit on time, and main.tests sees that no route needs memory for every contract.
 // - A preview saves its curve, or differs from the upload. It's a read, which can't save, and runs
 //   the upload's own code on a copy of the books.
 

@@ -104,6 +104,63 @@ proof fn gives_amounts_due(
   }
 }
 
+// Adds the contract's amounts in each of `months` to `sums`.
+fn add_contract(
+  edit sums: List<Amounts>,
+  state: State,
+  id: Text,
+  contract: Contract,
+  months: [YearMonth],
+  refits: [Refit],
+) {
+  proved require every i in 1..months.size { months[i - 1] <= months[i] }
+  proved require sums.size == months.size and identical(state.contracts.row(id), some(contract))
+  proved require months.last() is some(last)
+    and identical(refits, terms_of(contract).refits(state.curves.entries(), last))
+
+  claim sums.size == months.size
+  claim if has_right_figures(state) {
+    every at, month in months {
+      every column: Column {
+        sums[at].at(column)
+          == (old sums)[at].at(column) + amount_due(state, contract.line, id, month, column)
+      }
+    }
+  }
+
+  for at, standing in contract.sale.standings(months, refits) {
+    invariant if has_right_figures(state) {
+      every i, month in months {
+        every column: Column {
+          sums[i].at(column)
+            == (old sums)[i].at(column)
+              + if i < at { amount_due(state, contract.line, id, month, column) } else { 0 }
+        }
+      }
+    }
+
+    proof gives_amounts_due(state, id, contract, months[at], months[months.size - 1], standing)
+    sums[at] = sums[at].plus(contract_amounts(contract, months[at], standing))
+  }
+}
+
+spec fn are_sums_of(
+  sums: [Amounts],
+  state: State,
+  line: Text,
+  ids: [Text],
+  months: [YearMonth],
+) -> Bool {
+  sums.size == months.size
+    and if has_right_figures(state) {
+      every at, month in months {
+        every column: Column {
+          sums[at].at(column) == sum_due(state, line, ids, month, column)
+        }
+      }
+    }
+}
+
 // The line's amounts in each of `months`.
 fn line_amounts(state: State, line: Text, months: [YearMonth]) -> List<Amounts> {
   require every i in 1..months.size { months[i - 1] <= months[i] }
@@ -121,47 +178,48 @@ fn line_amounts(state: State, line: Text, months: [YearMonth]) -> List<Amounts> 
   last = months.last() else return sums
 
   // In order of sale, contracts with the same curve come together, and share one lookup of refits.
-  ids = state.sales_in(line)
+  // This goes day by day since a proof only knows of one index key's walk that no row comes twice.
+  days = state.sale_days(line)
   var refits = List<Refit>(), refits_follow: Date? = none
-  for done, id in ids {
+  spec var done: [Text] = []
+  for days_done, day in days {
     invariant if refits_follow is some(effective) {
       identical(refits, refits_among(state.curves.entries(), line, effective, last))
     }
 
-    invariant if has_right_figures(state) {
-      every at, month in months {
-        every column: Column {
-          sums[at].at(column) == sum_due(state, line, ids[..done], month, column)
-        }
-      }
+    invariant are_sums_of(sums, state, line, done, months)
+    invariant done.all_distinct(id => id) and every id: Text {
+      done.has(id)
+        == (state.sale_date(id, line) is some(sold_on) and days[..days_done].has(sold_on))
     }
 
-    contract = state.contracts.get(id) else panic("the walk just found it")
-    if refits_follow != contract.curve_effective {
-      refits = state.refits(line, contract.curve_effective, last)
-      refits_follow = contract.curve_effective
-    }
-
-    spec earlier = sums
-    for at, standing in contract.sale.standings(months, refits) {
-      invariant if has_right_figures(state) {
-        every i, month in months {
-          every column: Column {
-            sums[i].at(column)
-              == earlier[i].at(column)
-                + if i < at { amount_due(state, line, id, month, column) } else { 0 }
-          }
-        }
+    for row in state.contracts.all_with_key(it => it.sold_in_line, (line, day)) {
+      invariant if refits_follow is some(effective) {
+        identical(refits, refits_among(state.curves.entries(), line, effective, last))
       }
 
-      proof gives_amounts_due(state, id, contract, months[at], last, standing)
-      sums[at] = sums[at].plus(contract_amounts(contract, months[at], standing))
-    }
+      invariant are_sums_of(sums, state, line, done, months)
+      invariant done.all_distinct(id => id) and every id: Text {
+        done.has(id)
+          == (state.sale_date(id, line) is some(sold_on)
+            and days[..days_done + 1].has(sold_on)
+            and not _rest.rows_left().has(id))
+      }
 
-    proof one_more_contract(state, line, ids, done)
+      (id, contract) = (row.key(), row.value())
+      if refits_follow != contract.curve_effective {
+        refits = state.refits(line, contract.curve_effective, last)
+        refits_follow = contract.curve_effective
+      }
+
+      prove contract.line == line
+      add_contract(edit sums, state, id, contract, months, refits)
+      proof one_more_contract(state, line, done, id)
+      spec done += [id]
+    }
   }
 
-  proof adds_up_to_line(state, line, ids)
+  proof adds_up_to_line(state, line, done)
   sums
 }
 

@@ -13,9 +13,13 @@ import ./rollforward { Amounts, Report, Status, report }
 import ./state { Code, State, database }
 
 pub fn add_routes(edit router: http.Router<Text>) {
-  router.read("GET /rollforward", show_report)
-  router.read("GET /rollforward.csv", download)
-  router.read("POST /lines/:line/curves/:effective/preview", preview_curve)
+  // A report takes time for each contract, and how many there are is no reason to refuse it. The
+  // work is all in `database.read`, which lets other requests in.
+  router.any_cpu(unlimited => unlimited.with(http.Options { time_limit: forever }, group => {
+    group.read("GET /rollforward", show_report)
+    group.read("GET /rollforward.csv", download)
+    group.read("POST /lines/:line/curves/:effective/preview", preview_curve)
+  }))
 }
 
 const max_months = 120

@@ -99,39 +99,29 @@ pub fn State.lines(self) -> List<Text> {
   lines
 }
 
-spec fn State.sale_date(self, id: Text, line: Text) -> Date? {
+pub spec fn State.sale_date(self, id: Text, line: Text) -> Date? {
   contract = try @contracts.row(id)
   if contract.line == line { contract.sale.sold_on } else { none }
 }
 
-// The ids of the line's contracts, in order of sale.
-pub fn State.sales_in(self, line: Text) -> List<Text> {
-  claim every id in result {
-    @contracts.row(id) is some(contract) and contract.line == line
-  }
-
+// Each day on which the line had a sale, in order.
+pub fn State.sale_days(self, line: Text) -> List<Date> {
   claim every id: Text {
-    if @contracts.row(id) is some(contract) and contract.line == line { result.has(id) }
+    if @sale_date(id, line) is some(day) { result.has(day) }
   }
 
-  claim result.all_distinct(id => id)
+  claim result.all_distinct(day => day)
 
-  sales = @contracts.all_by(it => it.sold_in_line).under(line)
-  prove every id: Text {
-    if @contracts.row(id) is some(contract) and contract.line == line { sales.rows_left().has(id) }
+  var days = Set<Date>()
+  for row in @contracts.all_by(it => it.sold_in_line).under(line) {
+    invariant every id: Text {
+      if @sale_date(id, line) is some(day) { days.has(day) or _rest.rows_left().has(id) }
+    }
+
+    days.add(row.value().sale.sold_on)
   }
 
-  ids = sales.keys()
-  prove every id in ids {
-    @contracts.row(id) is some(contract) and contract.line == line
-  }
-
-  prove every id: Text {
-    if @contracts.row(id) is some(contract) and contract.line == line { ids.has(id) }
-  }
-
-  // A proof doesn't know that this index has each contract only once, but does know that of a Set.
-  Set.of(ids).keys()
+  days.keys()
 }
 
 fn State.last_sale(self, line: Text) -> Date? {

@@ -1,5 +1,5 @@
 // Asks the built server for the longest report and preview, on 100,000 contracts at the highest
-// price with quarterly refits. The server gives up on a request after 30 s, so a slow one fails.
+// price with quarterly refits. The client gives up on a request after 10 s, so a slow one fails.
 // It also removes a mistaken sale from those books.
 import exec
 import json { Json }

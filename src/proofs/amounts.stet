@@ -98,14 +98,11 @@ pub proof fn adds_up_to_line(state: State, line: Text, ids: [Text]) {
   }
 }
 
-pub proof fn one_more_contract(state: State, line: Text, ids: [Text], done: Size) {
-  require done < ids.size
-
+pub proof fn one_more_contract(state: State, line: Text, ids: [Text], id: Text) {
   claim every month: YearMonth {
     every column: Column {
-      sum_due(state, line, ids[..done + 1], month, column)
-        == sum_due(state, line, ids[..done], month, column)
-          + amount_due(state, line, ids[done], month, column)
+      sum_due(state, line, ids + [id], month, column)
+        == sum_due(state, line, ids, month, column) + amount_due(state, line, id, month, column)
     }
   }
 }
