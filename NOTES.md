@@ -44,7 +44,7 @@ None.
   refunds the whole price, and one after the curve at sale has ended refunds nothing.
 - A contract's earned total is rounded down to a cent, so a refund is rounded up.
 - If a refit has earned more than a cancellation lets the seller keep, the difference is reversed as
-  a *negative* amount in the first month that's still open.
+  a *negative* amount in the month that the cancellation is booked in.
 - Part of a month earns nothing. A contract reaches its curve's point n on the nth monthly
   anniversary of its sale, or on the 1st of the following month if that month has no such day.
 - A refit applies to contracts that were already sold, from the month in which it takes effect.

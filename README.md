@@ -51,6 +51,10 @@ A list takes `limit` (up to 200) and `from`, which is the `next` of the page bef
 
 A write may have an `Idempotency-Key` header. A repeat then gets the first reply and changes nothing,
 and a different request under a used key is 409 `key_reused`.
+- A key lasts a day, and a caller may use 100,000 in a day. After that, a new key is 429 `too_many`.
+- A close that's repeated with its key gets its first reply, even a 202. To see it end, ask
+  `GET /months/:month`.
+- A removal that's repeated with no key removes whichever sale then has that id.
 - A sale gets its first reply only while the books have a contract with that id, line, price and
   date. Otherwise it's 409 `sale_removed`, and has to be entered with a new key.
 
@@ -79,7 +83,8 @@ A curve has up to 1,200 months, and a price is 0 to 10,000,000,000 cents. An id 
 up to 100 letters, digits, dots, dashes and underscores, and begins with a letter or a digit. The
 data is held in memory: 100,000 contracts with five years of closes took 500 MB, and 3 s to close.
 Every close adds to it. If memory fills up, a close stays at `closing` and the log says why. It goes
-on once the server is restarted with more.
+on once the server is restarted with more. A restart can need more memory than the running server
+did.
 
 ## How sure it is
 **Proved of the stored books:**
