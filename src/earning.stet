@@ -137,8 +137,6 @@ proof fn refits_so_far(refits: [Refit], taken: Size, month: YearMonth) {
   require every i in 0..refits.size { (refits[i].month <= month) == (i < taken) }
 
   claim identical(refits_through(refits, month), refits[..taken])
-
-  filter_none(refits[taken..], refit => refit.month <= month)
 }
 
 // Whether `refits` leave the contract on `curve`, which it took up at `start` with `earned`.

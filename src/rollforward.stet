@@ -129,16 +129,6 @@ fn add_contract(
   }
 
   for at, standing in contract.sale.standings(months, refits) {
-    invariant if has_right_figures(state) {
-      every i, month in months {
-        every column: Column {
-          sums[i].at(column)
-            == (old sums)[i].at(column)
-              + if i < at { amount_due(state, contract.line, id, month, column) } else { 0 }
-        }
-      }
-    }
-
     proof gives_amounts_due(state, id, contract, months[at], months[months.size - 1], standing)
     sums[at] = sums[at].plus(contract_amounts(contract, months[at], standing))
   }
@@ -187,17 +177,12 @@ fn line_amounts(state: State, line: Text, months: [YearMonth]) -> List<Amounts> 
       identical(refits, refits_among(state.curves.entries(), line, effective, last))
     }
 
-    invariant are_sums_of(sums, state, line, done, months)
     invariant done.all_distinct(id => id) and every id: Text {
       done.has(id)
         == (state.sale_date(id, line) is some(sold_on) and days[..days_done].has(sold_on))
     }
 
     for row in state.contracts.all_with_key(it => it.sold_in_line, (line, day)) {
-      invariant if refits_follow is some(effective) {
-        identical(refits, refits_among(state.curves.entries(), line, effective, last))
-      }
-
       invariant are_sums_of(sums, state, line, done, months)
       invariant done.all_distinct(id => id) and every id: Text {
         done.has(id)
