@@ -49,9 +49,9 @@ and forecasts February and March.
 A list takes `limit` (up to 200) and `from`, which is the `next` of the page before. An error is
 `{"error": code, "message": text}`.
 
-A write may have an `Idempotency-Key` header. A repeat then gets the first reply and changes nothing,
-and a different request under a used key is 409 `key_reused`.
-- A key lasts a day, and a caller may use 100,000 in a day. After that, a new key is 429 `too_many`.
+A write may have an `Idempotency-Key` header. A repeat then gets the first reply and changes
+nothing, and a different request under a used key is 409 `key_reused`.
+- A key lasts a day, and a caller may use 100,000 in a day. One more is 429 `too_many`.
 - A close that's repeated with its key gets its first reply, even a 202. To see it end, ask
   `GET /months/:month`.
 - A removal that's repeated with no key removes whichever sale then has that id.
@@ -77,7 +77,8 @@ report took 5 s, and a preview 9 s. The reply itself has to fit in a request's 2
 refused with 507. With the longest names and 120 months, 3,000 lines fit, and 6,000 fit only as CSV.
 
 A schedule has no limit on its size, and one of 2,000,000 rows took under 2 s. One of over 64 KB is
-sent in chunks, so if the server stops partway, the download breaks off and has to be asked for again.
+sent in chunks, so if the server stops partway, the download breaks off and has to be asked for
+again.
 
 A curve has up to 1,200 months, and a price is 0 to 10,000,000,000 cents. An id or a line's name is
 up to 100 letters, digits, dots, dashes and underscores, and begins with a letter or a digit. The
