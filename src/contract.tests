@@ -1,9 +1,8 @@
-import ./samples { curve_of, date, month_of }
+import ./samples { curve_of, date, month_of, washers_curve }
 
 // Sold on New Year's Day, to earn 10%, 30%, 40% and 20%.
 fn washer(price: Cents, booked_in: Str) -> Contract {
-  curve = curve_of([100_000, 400_000, 800_000, 1_000_000])
-  sale = Sale { price, sold_on: date("2026-01-01"), curve }
+  sale = Sale { price, sold_on: date("2026-01-01"), curve: curve_of(washers_curve) }
   Contract("washers", sale, date("2025-01-01"), month_of(booked_in))
 }
 

@@ -2,7 +2,8 @@ import tasks
 import server/scenarios { anonymous, kill, power_loss, start }
 import ./scenes {
   accountant, actuary, cancel, close, earned_by_month, expect_refusal, get_report, preview, remove,
-  report_rows, schedule_rows, sell, sell_with_key, seller, start_close, upload, with_server,
+  report_rows, schedule_rows, sell, sell_first_washer, sell_with_key, seller, start_close, upload,
+  with_server,
 }
 
 with scenarios
@@ -53,14 +54,9 @@ test "when two requests sell the same contract, only one succeeds" {
   })
 }
 
-fn sell_washer() {
-  _ = upload("washers", "2026-01-01", [100_000, 400_000, 800_000, 1_000_000])
-  _ = sell("W-1", "washers", 1000, "2026-01-01")
-}
-
 test "a refund follows the curve at sale, and not a refit" {
   with_server(() => {
-    sell_washer()
+    sell_first_washer(price: 1000)
     expect upload("washers", "2026-02-01", [1_000_000]).status() == 201
     expect accountant().get("/contracts/W-1/refund?date=2026-03-01").int_at("refund_cents") == 600
     expect cancel("W-1", "2026-03-01").int_at("cancellation.refund_cents") == 600
@@ -69,7 +65,7 @@ test "a refund follows the curve at sale, and not a refit" {
 
 test "a cancellation that's dated in a closed month is settled in the first open one" {
   with_server(() => {
-    sell_washer()
+    sell_first_washer(price: 1000)
     for month in ["2026-01", "2026-02"] { _ = close(month) }
     expect cancel("W-1", "2026-02-10").json_at("cancellation")
       == `{"date":"2026-02-10","refund_cents":900,"booked_in":"2026-03"}`
@@ -83,7 +79,7 @@ test "a cancellation that's dated in a closed month is settled in the first open
 
 test "a bad cancellation is refused" {
   with_server(() => {
-    sell_washer()
+    sell_first_washer(price: 1000)
     expect cancel("W-2", "2026-01-01").status() == 404
     expect_refusal(cancel("W-1", "2025-12-31"), 422, "before_sale")
     expect_refusal(cancel("W-1", "2027-03-02"), 422, "future_date")
@@ -94,7 +90,7 @@ test "a bad cancellation is refused" {
 
 test "when two requests cancel the same contract, only one is refunded" {
   with_server(() => {
-    sell_washer()
+    sell_first_washer(price: 1000)
     statuses =
       simulate(only: [], () => tasks.map_index(2, _ => cancel("W-1", "2026-02-01").status()))
     expect statuses.has(200) and statuses.has(409)
@@ -111,13 +107,12 @@ fn listed() -> List<Text> {
 
 fn next_to_close() -> Text { accountant().get("/months").text_at("next_to_close") }
 
-const winter = "first=2026-01&last=2026-02"
+const january_to_february = "first=2026-01&last=2026-02"
 const whole_year = "first=2026-01&last=2026-12"
 
 // W-2 should have cost 9999.
 fn mistype_a_price() {
-  _ = upload("washers", "2025-01-01", [100_000, 400_000, 800_000, 1_000_000])
-  _ = sell("W-1", "washers", 12_000, "2026-01-01")
+  sell_first_washer()
   _ = sell("W-2", "washers", 999_900, "2026-01-20")
 }
 
@@ -140,7 +135,7 @@ test "a sale that's removed is gone" {
     expect accountant().get("/contracts/W-2/refund?date=2026-02-01").status() == 404
     expect cancel("W-2", "2026-02-01").status() == 404
     expect remove("W-2").status() == 404
-    expect report_rows(winter) == [
+    expect report_rows(january_to_february) == [
       "2026-01,forecast,washers,0,12000,1200,0,10800,10800",
       "2026-02,forecast,washers,10800,0,3600,0,7200,7200",
     ]
@@ -150,7 +145,7 @@ test "a sale that's removed is gone" {
 test "a removed sale can be entered again" {
   with_server(() => {
     correct_the_price()
-    expect report_rows(winter) == [
+    expect report_rows(january_to_february) == [
       "2026-01,forecast,washers,0,21999,1200,0,20799,20799",
       "2026-02,forecast,washers,20799,0,4599,0,16200,16200",
     ]
@@ -262,10 +257,10 @@ test "a sale that was reported late can be removed while the month that it's boo
   with_server(() => {
     correct_the_price()
     _ = close("2026-01")
-    unsold = report_rows(winter)
+    unsold = report_rows(january_to_february)
     for id in ["W-3", "W-4"] { _ = sell(id, "washers", 5000, "2025-01-10") }
     for id in ["W-3", "W-4"] { expect remove(id).text_at("booked_in") == "2026-02" }
-    expect report_rows(winter) == unsold
+    expect report_rows(january_to_february) == unsold
 
     _ = sell("W-3", "washers", 5000, "2025-01-10")
     _ = close("2026-02")
@@ -291,7 +286,7 @@ test "a removal that's sent again with its key leaves the new sale alone" {
 test "whatever fails during a removal, the sale is there whole or not at all" {
   with_server(() => {
     mistype_a_price()
-    rows = report_rows(winter)
+    rows = report_rows(january_to_february)
     removed = simulate(() => remove("W-2"))
     power_loss()
     start([])
@@ -300,7 +295,7 @@ test "whatever fails during a removal, the sale is there whole or not at all" {
         == ["2026-01,forecast,washers,0,12000,1200,0,10800,10800"]
     } else {
       expect removed.end is not :status(200)
-      expect listed() == ["W-1,12000", "W-2,999900"] and report_rows(winter) == rows
+      expect listed() == ["W-1,12000", "W-2,999900"] and report_rows(january_to_february) == rows
     }
   })
 }
@@ -323,11 +318,8 @@ test "when two removals race a cancellation, only one of the three succeeds" {
   })
 }
 
-const spring = "first=2026-01&last=2026-03"
-
 fn refund_a_washer() {
-  _ = upload("washers", "2025-01-01", [100_000, 400_000, 800_000, 1_000_000])
-  _ = sell("W-1", "washers", 12_000, "2026-01-01")
+  sell_first_washer()
   expect cancel("W-1", "2026-03-10").int_at("cancellation.refund_cents") == 7200
 }
 
@@ -337,7 +329,7 @@ test "a canceled sale can't be removed, so it can't be sold and refunded again" 
     expect_refusal(remove("W-1"), 409, "already_canceled")
     expect_refusal(sell("W-1", "washers", 12_000, "2026-01-01"), 409, "id_taken")
     expect_refusal(cancel("W-1", "2026-03-10"), 409, "already_canceled")
-    expect report_rows(spring) == [
+    expect report_rows("first=2026-01&last=2026-03") == [
       "2026-01,forecast,washers,0,12000,1200,0,10800,10800",
       "2026-02,forecast,washers,10800,0,3600,0,7200,7200",
       "2026-03,forecast,washers,7200,0,0,7200,0,0",

@@ -1,4 +1,4 @@
-import ./samples { curve_of, date, month_of }
+import ./samples { curve_of, date, month_of, washers_curve }
 
 fn sale(price: Cents, sold_on: Str, points: [Int]) -> Sale {
   Sale { price, sold_on: date(sold_on), curve: curve_of(points) }
@@ -40,11 +40,9 @@ fn half_year(sold: Sale, refits: [Refit]) -> List<Int> {
     .map(month => Int(sold.earned_through(month, refits)))
 }
 
-const four_months = [100_000, 400_000, 800_000, million]
-
 test "a contract earns along its curve, as each of its months is completed" {
-  expect half_year(sale(1000, "2026-01-01", four_months), []) == [100, 400, 800, 1000, 1000, 1000]
-  expect half_year(sale(1000, each("2026-01-02", "2026-01-31", "2026-02-01"), four_months), [])
+  expect half_year(sale(1000, "2026-01-01", washers_curve), []) == [100, 400, 800, 1000, 1000, 1000]
+  expect half_year(sale(1000, each("2026-01-02", "2026-01-31", "2026-02-01"), washers_curve), [])
     == [0, 100, 400, 800, 1000, 1000]
 }
 
@@ -54,7 +52,7 @@ test "rounding leaves no cent behind" {
 }
 
 test "a refit spreads what's unearned over the rest of its own curve" {
-  sold = sale(1000, "2026-01-01", four_months)
+  sold = sale(1000, "2026-01-01", washers_curve)
   slower = refit("2026-03", [50_000, 200_000, 400_000, 600_000, 800_000, million])
   expect half_year(sold, [slower]) == [100, 400, 550, 700, 850, 1000]
 
@@ -63,12 +61,12 @@ test "a refit spreads what's unearned over the rest of its own curve" {
 }
 
 test "a refit that has already run out earns the rest at once" {
-  sold = sale(1000, "2026-01-01", four_months)
+  sold = sale(1000, "2026-01-01", washers_curve)
   expect half_year(sold, [refit("2026-03", [million])]) == [100, 400, 1000, 1000, 1000, 1000]
 }
 
 test "of two refits in one month, only the later counts" {
-  sold = sale(1000, "2026-01-01", four_months)
+  sold = sale(1000, "2026-01-01", washers_curve)
   later = refit("2026-03", [0, 0, 500_000, million])
   expect half_year(sold, [refit("2026-03", [million]), later]) == [100, 400, 700, 1000, 1000, 1000]
 }
@@ -84,7 +82,7 @@ test "a month's standing looks a year ahead, but not at later refits" {
 }
 
 test "a standing is the same whichever month the list begins with" {
-  sold = sale(1000, each("2026-01-01", "2026-01-31"), four_months)
+  sold = sale(1000, each("2026-01-01", "2026-01-31"), washers_curve)
   slower = refit("2026-03", [50_000, 200_000, 400_000, 600_000, 800_000, million])
   refits = [refit("2026-01", [0, 10, 20, million]), refit("2026-03", [million]), slower]
   months = month_of("2026-01").through(month_of("2026-06"))
@@ -96,6 +94,6 @@ test "a standing is the same whichever month the list begins with" {
 }
 
 test "the calendar's last month has a year after it" {
-  expect sale(1000, "9999-12-01", four_months).standings([month_of("9999-12")], [])
+  expect sale(1000, "9999-12-01", washers_curve).standings([month_of("9999-12")], [])
     == [Standing { entering: 0, leaving: 100, year_later: 1000 }]
 }

@@ -1,20 +1,20 @@
 import server/scenarios
 import ./scenes {
-  accountant, close, earned_by_month, expect_refusal, sell, start_close, upload, with_server,
+  accountant, close, earned_by_month, expect_refusal, sell, sell_first_washer, start_close, upload,
+  with_server,
 }
 
 with scenarios
 
-fn sell_washers() {
-  _ = upload("washers", "2026-01-01", [100_000, 400_000, 800_000, 1_000_000])
-  _ = sell("W-1", "washers", 1000, "2026-01-01")
+fn sell_three_washers() {
+  sell_first_washer(price: 1000)
   _ = sell("W-2", "washers", 2000, "2026-01-15")
   _ = sell("W-3", "washers", 5000, "2026-02-01")
 }
 
 test "a close records what each contract earned" {
   with_server(() => {
-    sell_washers()
+    sell_three_washers()
     expect start_close("2026-01").status() == 202
     expect close("2026-01").json_at("totals")
       == `{"contracts":2,"earned_cents":100,"refunded_cents":0}`
@@ -31,7 +31,7 @@ test "a close records what each contract earned" {
 test "months close in order, once they've ended" {
   with_server(() => {
     expect_refusal(start_close("2026-01"), 409, "no_sales")
-    sell_washers()
+    sell_three_washers()
     expect_refusal(start_close("2025-12"), 409, "out_of_order")
     expect_refusal(start_close("2026-02"), 409, "out_of_order")
     expect_refusal(start_close("2027-03"), 409, "month_not_over")
@@ -43,7 +43,7 @@ test "months close in order, once they've ended" {
 
 test "a refit changes later months, and leaves closed ones alone" {
   with_server(() => {
-    sell_washers()
+    sell_three_washers()
     for month in ["2026-01", "2026-02"] { _ = close(month) }
 
     slower = [50_000, 200_000, 400_000, 600_000, 800_000, 1_000_000]
@@ -58,7 +58,7 @@ test "a refit changes later months, and leaves closed ones alone" {
 
 test "a late sale, even in a new line, catches up in the first open month" {
   with_server(() => {
-    sell_washers()
+    sell_three_washers()
     _ = close("2026-01")
     expect upload("dryers", "2025-01-01", [250_000, 500_000, 1_000_000]).status() == 201
     expect sell("D-1", "dryers", 1000, "2026-01-01").text_at("booked_in") == "2026-02"

@@ -1,18 +1,17 @@
 import tasks
 import server/scenarios { anonymous, kill, set_disk_fault, start, wait }
 import ./scenes {
-  accountant, actuary, amounts_at, cancel, close, earned_by_month, start_close, curve_body,
-  expect_refusal, json_rows, preview, get_report, get_report_csv, report_rows, sell, seller, upload,
-  with_server,
+  accountant, actuary, amounts_at, cancel, close, curve_body, earned_by_month, expect_refusal,
+  get_report, get_report_csv, json_rows, preview, report_rows, sell, sell_first_washer, seller,
+  start_close, upload, with_server,
 }
 
 with scenarios
 
 // Each of these sets of books goes on from the one before.
 fn sell_in_january() {
-  _ = upload("washers", "2026-01-01", [100_000, 400_000, 800_000, 1_000_000])
+  sell_first_washer()
   _ = upload("fridges", "2026-01-01", List.filled_by(20, age => (age + 1) * 50_000))
-  _ = sell("W-1", "washers", 12_000, "2026-01-01")
   _ = sell("F-1", "fridges", 20_000, "2026-01-15")
 }
 
@@ -29,10 +28,10 @@ fn report_late() {
 
 const faster_fridges = [100_000, 300_000, 500_000, 800_000, 1_000_000]
 
-const winter = "first=2025-12&last=2026-02"
-const spring = "first=2026-03&last=2026-07"
+const december_to_february = "first=2025-12&last=2026-02"
+const march_to_july = "first=2026-03&last=2026-07"
 
-fn winter_rows(status: Str) -> List<Text> {
+fn rows_to_february(status: Str) -> List<Text> {
   [
     "2026-01,{status},fridges,0,20000,0,0,20000,12000",
     "2026-01,{status},washers,0,12000,1200,0,10800,10800",
@@ -49,9 +48,9 @@ fn statuses(query: Str) -> List<Text> {
 test "a report has every month asked for, with its lines and their total" {
   with_server(() => {
     sell_in_january()
-    expect report_rows(winter) == winter_rows("forecast")
+    expect report_rows(december_to_february) == rows_to_february("forecast")
 
-    reply = get_report(winter)
+    reply = get_report(december_to_february)
     expect reply.json_at("months.0")
       == `{"month":"2025-12","status":"forecast","lines":[],"total":{"opening_cents":0,`
         + `"sold_cents":0,"earned_cents":0,"refunded_cents":0,"closing_cents":0,"current_cents":0}}`
@@ -59,7 +58,7 @@ test "a report has every month asked for, with its lines and their total" {
       == `{"line":"fridges","opening_cents":0,"sold_cents":20000,"earned_cents":0,`
         + `"refunded_cents":0,"closing_cents":20000,"current_cents":12000}`
     expect amounts_at(reply, "months.1.total") == "0,32000,1200,0,30800,22800"
-    expect amounts_at(get_report("{winter}&line=washers"), "months.1.total")
+    expect amounts_at(get_report("{december_to_february}&line=washers"), "months.1.total")
       == "0,12000,1200,0,10800,10800"
   })
 }
@@ -68,20 +67,20 @@ test "the CSV has a header, the report's rows and no totals" {
   with_server(() => {
     header = "month,status,line,opening_cents,sold_cents,earned_cents,refunded_cents,closing_cents,"
       + "current_cents\r\n"
-    expect get_report_csv(winter).body == header
+    expect get_report_csv(december_to_february).body == header
 
     sell_in_january()
-    reply = get_report_csv(winter)
+    reply = get_report_csv(december_to_february)
     expect reply.header("content-type") == "text/csv; charset=utf-8"
     expect reply.header("content-disposition").contains("rollforward-2025-12-to-2026-02.csv")
-    expect reply.body == header + winter_rows("forecast").join("\r\n") + "\r\n"
+    expect reply.body == header + rows_to_february("forecast").join("\r\n") + "\r\n"
   })
 }
 
 test "closing a month changes its status, and that of earlier months, but no amount" {
   with_server(() => {
     close_through_february()
-    expect report_rows(winter) == winter_rows("closed")
+    expect report_rows(december_to_february) == rows_to_february("closed")
     expect statuses("first=2025-12&last=2026-03") == ["closed", "closed", "closed", "forecast"]
   })
 }
@@ -89,7 +88,7 @@ test "closing a month changes its status, and that of earlier months, but no amo
 test "a late sale or cancellation counts where it's booked" {
   with_server(() => {
     report_late()
-    expect report_rows(winter) == winter_rows("closed")
+    expect report_rows(december_to_february) == rows_to_february("closed")
     expect report_rows("first=2026-03&last=2026-06&line=washers") == [
       "2026-03,forecast,washers,7200,9999,399,10800,6000,6000",
       "2026-04,forecast,washers,6000,0,4000,0,2000,2000",
@@ -102,9 +101,9 @@ test "the closes give what was forecast, and a later cancellation takes back wha
   with_server(() => {
     report_late()
     _ = upload("fridges", "2026-04-10", faster_fridges)
-    forecast = report_rows(spring)
+    forecast = report_rows(march_to_july)
     for month in 3..=7 { _ = close("2026-0{month}") }
-    expect report_rows(spring) == forecast.map(row => row.replace("forecast", "closed"))
+    expect report_rows(march_to_july) == forecast.map(row => row.replace("forecast", "closed"))
 
     expect cancel("F-1", "2026-07-20").int_at("cancellation.refund_cents") == 14_000
     expect report_rows("first=2026-06&last=2026-09") == [
@@ -152,7 +151,8 @@ test "a month that's being closed is a forecast with its final amounts, even acr
 
     expect stages == Set.of([0, 1, 2, 3])
     expect statuses("first=2026-03&last=2026-04") == ["closed", "forecast"]
-    expect amounts_at(get_report(spring), "months.0.total") == "26200,9999,1399,10800,24000,18000"
+    expect amounts_at(get_report(march_to_july), "months.0.total")
+      == "26200,9999,1399,10800,24000,18000"
   })
 }
 
@@ -161,9 +161,9 @@ test "no month is closed until the first close has finished" {
     sell_in_january()
     set_disk_fault(:slow(200ms))
     _ = start_close("2026-01")
-    expect statuses(winter) == ["forecast", "forecast", "forecast"]
+    expect statuses(december_to_february) == ["forecast", "forecast", "forecast"]
     _ = close("2026-01")
-    expect statuses(winter) == ["closed", "closed", "forecast"]
+    expect statuses(december_to_february) == ["closed", "closed", "forecast"]
   })
 }
 
@@ -176,9 +176,9 @@ test "lines are in byte order, and one with nothing to show is left out" {
       }
     }
 
-    expect report_rows(winter)
+    expect report_rows(december_to_february)
       == ["10", "9", "B", "a", "a-1", "b"].map(line => "2026-01,forecast,{line},0,5,5,0,0,0")
-    expect report_rows("{winter}&line=unsold") == []
+    expect report_rows("{december_to_february}&line=unsold") == []
   })
 }
 
@@ -204,8 +204,8 @@ test "a bad query is refused, and so is a line that has no curve" {
       "first=&last=2026-01",
       "first=2026-01",
       "last=2026-01",
-      "{winter}&line=-washers",
-      "{winter}&line=",
+      "{december_to_february}&line=-washers",
+      "{december_to_february}&line=",
     ] {
       expect get_report(query).status() == 400
       expect get_report_csv(query).status() == 400
@@ -213,9 +213,9 @@ test "a bad query is refused, and so is a line that has no curve" {
     }
 
     for line in ["wahsers", "washer", "Washers"] {
-      expect get_report("{winter}&line={line}").status() == 404
-      expect get_report_csv("{winter}&line={line}").status() == 404
-      expect preview(line, "2026-04-10", faster_fridges, winter).status() == 404
+      expect get_report("{december_to_february}&line={line}").status() == 404
+      expect get_report_csv("{december_to_february}&line={line}").status() == 404
+      expect preview(line, "2026-04-10", faster_fridges, december_to_february).status() == 404
     }
   })
 }
@@ -223,8 +223,11 @@ test "a bad query is refused, and so is a line that has no curve" {
 test "any team may read a report, and nobody else" {
   with_server(() => {
     path = each("/rollforward", "/rollforward.csv")
-    for team in [actuary(), seller()] { expect team.get("{path}?{winter}").status() == 200 }
-    expect anonymous().get("{path}?{winter}").status() == 401
+    for team in [actuary(), seller()] {
+      expect team.get("{path}?{december_to_february}").status() == 200
+    }
+
+    expect anonymous().get("{path}?{december_to_february}").status() == 401
   })
 }
 
@@ -232,7 +235,7 @@ test "a preview shows what the upload then gives, and changes nothing" {
   with_server(() => {
     report_late()
     set_disk_fault(:full, optional: true)  // A preview has nothing to save.
-    reply = preview("fridges", "2026-04-10", faster_fridges, spring)
+    reply = preview("fridges", "2026-04-10", faster_fridges, march_to_july)
     set_disk_fault(:ok)
 
     expect reply.status() == 200
@@ -251,9 +254,9 @@ test "a preview shows what the upload then gives, and changes nothing" {
     ]
 
     expect actuary().get("/lines/fridges/curves").int_at("curves.size") == 1
-    expect get_report("{spring}&line=fridges").body == reply.json_at("before")
+    expect get_report("{march_to_july}&line=fridges").body == reply.json_at("before")
     expect upload("fridges", "2026-04-10", faster_fridges).status() == 201
-    expect get_report("{spring}&line=fridges").body == reply.json_at("after")
+    expect get_report("{march_to_july}&line=fridges").body == reply.json_at("after")
   })
 }
 
@@ -262,7 +265,7 @@ test "a previewed curve replaces the one with its date, and leaves the line's ot
     report_late()
     _ = upload("fridges", "2026-04-10", [1_000_000])
     _ = upload("fridges", "2026-06-01", [0, 0, 0, 0, 0, 1_000_000])
-    reply = preview("fridges", "2026-04-10", faster_fridges, "{spring}&line=washers")
+    reply = preview("fridges", "2026-04-10", faster_fridges, "{march_to_july}&line=washers")
     expect json_rows(reply, "before.months")[1..]
       == ["2026-04,forecast,fridges,18000,0,18000,0,0,0"]
     expect json_rows(reply, "after.months")[3..] == [
@@ -271,7 +274,7 @@ test "a previewed curve replaces the one with its date, and leaves the line's ot
     ]
 
     expect upload("fridges", "2026-04-10", faster_fridges).status() == 200
-    expect get_report("{spring}&line=fridges").body == reply.json_at("after")
+    expect get_report("{march_to_july}&line=fridges").body == reply.json_at("after")
   })
 }
 
@@ -279,10 +282,10 @@ test "a preview is refused as its upload would be" {
   with_server(() => {
     report_late()
     for month in 3..=7 { _ = close("2026-0{month}") }
-    autumn = "first=2026-08&last=2026-12"
-    expect_refusal(preview("fridges", "2026-07-01", faster_fridges, autumn), 409, "month_closed")
-    expect_refusal(preview("fridges", "2026-01-15", faster_fridges, autumn), 409, "already_sold")
-    expect preview("frigdes", "2026-09-01", faster_fridges, autumn).status() == 404
+    query = "first=2026-08&last=2026-12"
+    expect_refusal(preview("fridges", "2026-07-01", faster_fridges, query), 409, "month_closed")
+    expect_refusal(preview("fridges", "2026-01-15", faster_fridges, query), 409, "already_sold")
+    expect preview("frigdes", "2026-09-01", faster_fridges, query).status() == 404
 
     refused: List<(Text, Text, List<Int>, Int)> = [
       ("fridges", "2026-07-01", faster_fridges, 409),
@@ -295,7 +298,7 @@ test "a preview is refused as its upload would be" {
     ]
 
     for (line, effective, points, status) in refused {
-      reply = preview(line, effective, points, autumn)
+      reply = preview(line, effective, points, query)
       expect reply.status() == status
       expect reply.body == upload(line, effective, points).body
     }
@@ -305,7 +308,8 @@ test "a preview is refused as its upload would be" {
 test "only an actuary may preview a curve" {
   with_server(() => {
     sell_in_january()
-    (path, body) = ("/lines/fridges/curves/2026-09-01/preview?{spring}", curve_body(faster_fridges))
+    (path, body) =
+      ("/lines/fridges/curves/2026-09-01/preview?{march_to_july}", curve_body(faster_fridges))
     for team in [accountant(), seller()] {
       expect_refusal(team.post(path, body), 403, "other_team")
     }
@@ -315,7 +319,7 @@ test "only an actuary may preview a curve" {
 }
 
 fn preview_amounts() -> Text {
-  preview("fridges", "2026-04-10", faster_fridges, spring).body.replace("closed", "forecast")
+  preview("fridges", "2026-04-10", faster_fridges, march_to_july).body.replace("closed", "forecast")
 }
 
 test "a preview that races a close and a sale shows the books at one moment" {

@@ -2,6 +2,9 @@
 import time { Date, YearMonth }
 import ./curve { Curve, Ppm }
 
+// Earns 10%, 30%, 40% and 20% in a contract's first four months.
+pub const washers_curve = [100_000, 400_000, 800_000, 1_000_000]
+
 pub fn date(text: Str) -> Date { Date.parse(text) else panic("that isn't a date") }
 
 pub fn curve_of(points: [Int]) -> Curve {

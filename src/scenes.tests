@@ -3,6 +3,7 @@
 import json
 import server/scenarios { Reply, TestClient, as_user, becomes_true }
 import ./main
+import ./samples { washers_curve }
 
 pub const server_settings: List<Str> = [
   "CLOSE_BATCH=2",  // so that a few contracts take several batches
@@ -43,6 +44,16 @@ pub fn sell(id: Str, line: Str, price: Int, sold_on: Str) -> Reply {
 pub fn sell_with_key(key: Str, id: Str, line: Str, price: Int, sold_on: Str) -> Reply {
   keyed = seller().with_header("idempotency-key", key)
   keyed.post("/contracts", sale_body(id, line, price, sold_on))
+}
+
+pub fn upload_washers_curve() {
+  expect upload("washers", "2025-01-01", washers_curve).status() == 201
+}
+
+// The books that most scenes begin with: the washers curve, and W-1, sold on New Year's Day.
+pub fn sell_first_washer(price: Int = 12_000) {
+  upload_washers_curve()
+  expect sell("W-1", "washers", price, "2026-01-01").status() == 201
 }
 
 pub fn expect_refusal(reply: Reply, status: Int, code: Str) {

@@ -1,17 +1,20 @@
 import server/scenarios
-import ./scenes { cancel, close, get_schedule, remove, schedule_rows, sell, upload, with_server }
+import ./scenes {
+  cancel, close, get_schedule, remove, schedule_rows, sell, upload, upload_washers_curve,
+  with_server,
+}
 
 with scenarios
 
-fn sell_washers() {
-  _ = upload("washers", "2026-01-01", [100_000, 400_000, 800_000, 1_000_000])
+fn sell_out_of_id_order() {
+  upload_washers_curve()
   _ = sell("W-2", "washers", 2000, "2026-01-15")
   _ = sell("W-1", "washers", 1000, "2026-01-01")
 }
 
 test "a closed month's schedule is a CSV file with a row for each contract" {
   with_server(() => {
-    sell_washers()
+    sell_out_of_id_order()
     expect get_schedule("2026-01").status() == 404
     _ = close("2026-01")
 
@@ -27,7 +30,7 @@ test "a closed month's schedule is a CSV file with a row for each contract" {
 
 test "a schedule stays the same through later refits, sales and cancellations" {
   with_server(() => {
-    sell_washers()
+    sell_out_of_id_order()
     _ = close("2026-01")
     january = schedule_rows("2026-01")
 
@@ -47,7 +50,7 @@ test "a schedule stays the same through later refits, sales and cancellations" {
 test "a schedule goes on past whole batches of later sales, even as they come and go" {
   set_time_limit(120s)
   with_server(() => {
-    sell_washers()
+    sell_out_of_id_order()
     for number in 0..2 * batch_size {
       _ = sell("W-1.{number.zero_pad(3)}", "washers", 500, "2026-02-01")
     }
