@@ -1,8 +1,8 @@
 import server/scenarios
 import ./scenes {
-  accountant, close, earned_by_month, expect_refusal, sell, sell_first_washer, start_close, upload,
-  with_server,
+  accountant, close, earned_by_month, expect_refusal, sell, start_close, upload, with_server,
 }
+import ./washers { sell_first_washer }
 
 with scenarios
 

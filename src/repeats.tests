@@ -1,10 +1,62 @@
-// Sales that are sent again with their idempotency keys, among whatever else happens to them.
+// Writes that are sent again, with their idempotency keys or without.
 import random
 import tasks
 import server/scenarios { Reply, kill, start }
-import ./scenes { accountant, cancel, expect_refusal, remove, sell_with_key, upload, with_server }
+import ./scenes {
+  accountant, cancel, close, expect_refusal, listed_contracts, remove, schedule_rows, sell,
+  sell_with_key, seller, upload, with_server,
+}
+import ./washers { cancel_february_sales, mistype_a_price, refund_first_washer }
 
 with scenarios
+
+fn sell_w4(key: Str, price: Int) -> scenarios.Reply {
+  sell_with_key(key, "W-4", "washers", price, "2026-01-01")
+}
+
+test "a removed sale that's sent again with its key is refused, and stays removed" {
+  with_server(() => {
+    refund_first_washer()
+    first = sell_w4("k1", 8000)
+    again = sell_w4("k1", 8000)
+    expect first.status() == 201 and again.status() == 201 and again.body == first.body
+    expect remove("W-4").status() == 200
+
+    if each(false, true) {
+      kill()
+      start([])
+    }
+
+    refused = sell_w4("k1", 8000)
+    expect_refusal(refused, 409, "sale_removed")
+    expect refused.text_at("message").contains("new key")
+    expect accountant().get("/contracts/W-4").status() == 404
+    expect listed_contracts() == ["W-1,12000"]
+  })
+}
+
+test "a corrected sale takes a new key, and only that one gets its first reply" {
+  with_server(() => {
+    refund_first_washer()
+    cancel_february_sales()
+    _ = sell_w4("k1", 8000)
+    _ = remove("W-4")
+
+    expect_refusal(sell_w4("k1", 9000), 409, "key_reused")
+    corrected = sell_w4("k2", 9000)
+    expect corrected.status() == 201
+    expect_refusal(sell_w4("k1", 8000), 409, "sale_removed")
+    expect accountant().get("/contracts/W-4").int_at("price_cents") == 9000
+
+    _ = close("2026-01")
+    again = sell_w4("k2", 9000)
+    expect again.status() == 201 and again.body == corrected.body
+    expect schedule_rows("2026-01") == [
+      "2026-01,W-1,washers,12000,1200,0,1200,10800",
+      "2026-01,W-4,washers,9000,900,0,900,8100",
+    ]
+  })
+}
 
 data Sale { id: Text, line: Text, price: Int, sold_on: Text }
 
@@ -100,5 +152,20 @@ test "when a repeat races the sale's removal, the sale stays removed" {
     }
 
     expect removal.status() == 200 and not usual.is_in_the_books()
+  })
+}
+
+test "a removal that's sent again with its key leaves the new sale alone" {
+  with_server(() => {
+    mistype_a_price()
+    keyed = seller().with_header("idempotency-key", "take-out-W-2")
+    first = keyed.delete("/contracts/W-2")
+    _ = sell("W-2", "washers", 9999, "2026-01-20")
+    kill()
+    start([])
+
+    again = keyed.delete("/contracts/W-2")
+    expect again.status() == 200 and again.body == first.body
+    expect listed_contracts() == ["W-1,12000", "W-2,9999"]
   })
 }

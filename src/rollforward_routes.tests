@@ -2,9 +2,10 @@ import tasks
 import server/scenarios { anonymous, kill, set_disk_fault, start, wait }
 import ./scenes {
   accountant, actuary, amounts_at, cancel, close, curve_body, earned_by_month, expect_refusal,
-  get_report, get_report_csv, json_rows, preview, report_rows, sell, sell_first_washer, seller,
-  start_close, upload, with_server,
+  get_report, get_report_csv, json_rows, preview, report_rows, sell, seller, start_close, upload,
+  with_server,
 }
+import ./washers { sell_first_washer }
 
 with scenarios
 

@@ -3,7 +3,6 @@
 import json
 import server/scenarios { Reply, TestClient, as_user, becomes_true }
 import ./main
-import ./samples { washers_curve }
 
 pub const server_settings: List<Str> = [
   "CLOSE_BATCH=2",  // so that a few contracts take several batches
@@ -46,16 +45,6 @@ pub fn sell_with_key(key: Str, id: Str, line: Str, price: Int, sold_on: Str) -> 
   keyed.post("/contracts", sale_body(id, line, price, sold_on))
 }
 
-pub fn upload_washers_curve() {
-  expect upload("washers", "2025-01-01", washers_curve).status() == 201
-}
-
-// The books that most scenes begin with: the washers curve, and W-1, sold on New Year's Day.
-pub fn sell_first_washer(price: Int = 12_000) {
-  upload_washers_curve()
-  expect sell("W-1", "washers", price, "2026-01-01").status() == 201
-}
-
 pub fn expect_refusal(reply: Reply, status: Int, code: Str) {
   expect reply.status() == status
   expect reply.text_at("error") == code
@@ -68,6 +57,14 @@ pub fn close(month: Str) -> Reply {
   expect start_close(month).end is :status(200 | 202)
   expect becomes_true(1m, () => accountant().get("/months/{month}").text_at("status") == "closed")
   accountant().get("/months/{month}")
+}
+
+// Each contract's id and price.
+pub fn listed_contracts() -> List<Text> {
+  reply = accountant().get("/contracts")
+  List.filled_by(reply.int_at("contracts.size"), at => {
+    "{reply.text_at("contracts.{at}.id")},{reply.int_at("contracts.{at}.price_cents")}"
+  })
 }
 
 pub fn earned_by_month(id: Str) -> Text {

@@ -1,8 +1,6 @@
 import server/scenarios
-import ./scenes {
-  cancel, close, get_schedule, remove, schedule_rows, sell, upload, upload_washers_curve,
-  with_server,
-}
+import ./scenes { cancel, close, get_schedule, remove, schedule_rows, sell, upload, with_server }
+import ./washers { upload_washers_curve }
 
 with scenarios
 
