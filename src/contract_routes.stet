@@ -2,7 +2,7 @@
 import error
 import json { Json }
 import time { Date, YearMonth }
-import server/http { Created, Reply, Request, Response, SignedIn }
+import server/http { Created, Request, Response, SignedIn }
 import server/verbs { Verbs }
 import ./access { Seller }
 import ./contract { Amount, CancelError, Contract }

@@ -1,5 +1,5 @@
 import tasks
-import server/scenarios { anonymous, kill, power_loss, start }
+import server/scenarios
 import ./scenes {
   accountant, cancel, close, earned_by_month, expect_refusal, sell, upload, with_server,
 }
@@ -42,6 +42,14 @@ test "a bad sale is refused" {
   })
 }
 
+test "an id has at most 100 characters" {
+  with_server(() => {
+    sell_first_washer()
+    expect sell("a".repeat(100), "washers", 1000, "2026-01-01").status() == 201
+    expect sell("a".repeat(101), "washers", 1000, "2026-01-01").status() == 400
+  })
+}
+
 test "when two requests sell the same contract, only one succeeds" {
   with_server(() => {
     _ = upload("dryers", "2026-01-01", [1_000_000])
@@ -53,11 +61,26 @@ test "when two requests sell the same contract, only one succeeds" {
   })
 }
 
+fn quote(date: Str) -> scenarios.Reply { accountant().get("/contracts/W-1/refund?date={date}") }
+
+test "a refund is quoted for any date from the sale on, until the contract is canceled" {
+  with_server(() => {
+    sell_first_washer()
+    expect quote("2026-02-28").int_at("refund_cents") == 10_800
+    expect quote("2999-01-01").int_at("refund_cents") == 0
+    expect_refusal(quote("2025-12-31"), 422, "before_sale")
+    expect accountant().get("/contracts/W-1/refund").status() == 400
+
+    expect cancel("W-1", "2026-03-10").int_at("cancellation.refund_cents") == 7200
+    expect_refusal(quote("2026-02-28"), 409, "already_canceled")
+  })
+}
+
 test "a refund follows the curve at sale, and not a refit" {
   with_server(() => {
     sell_first_washer(price: 1000)
     expect upload("washers", "2026-02-01", [1_000_000]).status() == 201
-    expect accountant().get("/contracts/W-1/refund?date=2026-03-01").int_at("refund_cents") == 600
+    expect quote("2026-03-01").int_at("refund_cents") == 600
     expect cancel("W-1", "2026-03-01").int_at("cancellation.refund_cents") == 600
   })
 }

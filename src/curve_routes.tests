@@ -1,5 +1,6 @@
 import server/scenarios { anonymous, kill, start }
 import ./scenes { accountant, expect_refusal, sell, seller, upload, with_server }
+import ./washers { sell_first_washer }
 
 with scenarios
 
@@ -25,6 +26,22 @@ test "a bad curve is refused" {
     expect upload("washers", "2026-01-01", List.filled(1201, 1_000_000)).status() == 400
     expect upload("washers", "2026-02-30", [1_000_000]).status() == 404
     expect upload("-washers", "2026-01-01", [1_000_000]).status() == 404
+  })
+}
+
+test "a line's name has at most 100 characters" {
+  with_server(() => {
+    sell_first_washer()
+    expect upload("a".repeat(100), "2026-01-01", [1_000_000]).status() == 201
+    expect upload("a".repeat(101), "2026-01-01", [1_000_000]).status() == 404
+  })
+}
+
+test "a line that has no curves has an empty list" {
+  with_server(() => {
+    sell_first_washer()
+    reply = accountant().get("/lines/dryers/curves")
+    expect reply.status() == 200 and reply.body == `{"curves":[]}`
   })
 }
 

@@ -1,7 +1,8 @@
 // Tests of the server as a whole. The first two find each route by themselves.
+import io
 import server/access_test { Customer }
 import server/request_search
-import server/scenarios { run_command, served_routes }
+import server/scenarios { run_command, served_routes, start }
 import ./scenes {
   accountant, actuary, cancel, close, get_schedule, preview, remove, schedule_rows, sell, seller,
   upload, with_server,
@@ -50,6 +51,19 @@ test "the server won't start if two teams share a token" {
     )
 
     expect ended.exit_code == 2
+  })
+}
+
+fn exists(path: Path) -> Bool { scenarios.main_host().run_function(() => io.exists(path)) }
+
+test "the server won't start, or make its data folder, with a batch size that's out of range" {
+  scenarios.run(main, autostart: false, settings: scenes.server_settings, () => {
+    ended = run_command("DATA=books CLOSE_BATCH={each(0, 1001)}")
+    expect ended.exit_code == 2 and ended.stderr.contains("CLOSE_BATCH")
+    expect not exists("books")
+
+    start(["DATA=books"])
+    expect exists("books")
   })
 }
 

@@ -3,10 +3,10 @@ import random
 import tasks
 import server/scenarios { Reply, kill, start }
 import ./scenes {
-  accountant, cancel, close, expect_refusal, listed_contracts, remove, schedule_rows, sell,
-  sell_with_key, seller, upload, with_server,
+  accountant, actuary, cancel, close, curve_body, expect_refusal, listed_contracts, remove,
+  schedule_rows, sell, sell_with_key, seller, start_close, upload, with_server,
 }
-import ./washers { cancel_february_sales, mistype_a_price, refund_first_washer }
+import ./washers { cancel_february_sales, mistype_a_price, refund_first_washer, sell_first_washer }
 
 with scenarios
 
@@ -167,5 +167,70 @@ test "a removal that's sent again with its key leaves the new sale alone" {
     again = keyed.delete("/contracts/W-2")
     expect again.status() == 200 and again.body == first.body
     expect listed_contracts() == ["W-1,12000", "W-2,9999"]
+  })
+}
+
+test "a removal that's sent again with no key removes the new sale" {
+  with_server(() => {
+    sell_first_washer()
+    expect remove("W-1").status() == 200
+    expect sell("W-1", "washers", 9000, "2026-01-01").status() == 201
+
+    again = remove("W-1")
+    expect again.status() == 200 and again.int_at("price_cents") == 9000
+    expect accountant().get("/contracts/W-1").status() == 404
+  })
+}
+
+fn cancel_with_key(key: Str) -> Reply {
+  keyed = seller().with_header("idempotency-key", key)
+  keyed.post("/contracts/W-1/cancel", `{"date":"2026-03-10"}`)
+}
+
+test "a cancellation gets its first reply only with its own key, even after a restart" {
+  with_server(() => {
+    sell_first_washer()
+    _ = close("2026-01")
+    first = cancel_with_key("c1")
+    expect first.int_at("cancellation.refund_cents") == 7200
+    kill()
+    start([])
+
+    again = cancel_with_key("c1")
+    expect again.status() == 200 and again.body == first.body
+    expect_refusal(cancel_with_key("c2"), 409, "already_canceled")
+  })
+}
+
+test "a close that's sent again with its key is still 202 once it has ended" {
+  with_server(() => {
+    sell_first_washer()
+    keyed = accountant().with_header("idempotency-key", "jan")
+    first = keyed.post("/months/2026-01/close", "")
+    expect first.status() == 202 and first.text_at("status") == "closing"
+    _ = close("2026-01")
+
+    again = keyed.post("/months/2026-01/close", "")
+    expect again.status() == 202 and again.body == first.body
+
+    unkeyed = start_close("2026-01")
+    expect unkeyed.status() == 200 and unkeyed.text_at("status") == "closed"
+    expect unkeyed.json_at("totals") == `{"contracts":1,"earned_cents":1200,"refunded_cents":0}`
+  })
+}
+
+test "an upload that's sent again with its key leaves the curve that replaced it" {
+  with_server(() => {
+    sell_first_washer()
+    keyed = actuary().with_header("idempotency-key", "u1")
+    (path, body) = ("/lines/washers/curves/2026-02-01", curve_body([1_000_000]))
+    first = keyed.put(path, body)
+    expect first.status() == 201
+    expect upload("washers", "2026-02-01", [0, 1_000_000]).status() == 200
+
+    again = keyed.put(path, body)
+    expect again.status() == 201 and again.body == first.body
+    expect actuary().get("/lines/washers/curves").json_at("curves.1")
+      == `{"line":"washers","effective":"2026-02-01","cumulative_ppm":[0,1000000]}`
   })
 }

@@ -114,6 +114,21 @@ test "the closes give what was forecast, and a later cancellation takes back wha
   })
 }
 
+test "after a slower refit, a cancellation earns at once all that it doesn't refund" {
+  with_server(() => {
+    sell_first_washer()
+    _ = upload("washers", "2026-01-02", List.filled_by(10, age => (age + 1) * 100_000))
+    query = "first=2026-06&last=2026-07"
+    expect report_rows(query) == [
+      "2026-06,forecast,washers,6000,0,1200,0,4800,4800",
+      "2026-07,forecast,washers,4800,0,1200,0,3600,3600",
+    ]
+
+    expect cancel("W-1", "2026-06-10").int_at("cancellation.refund_cents") == 0
+    expect report_rows(query) == ["2026-06,forecast,washers,6000,0,6000,0,0,0"]
+  })
+}
+
 fn posted_in_march() -> Int {
   ["F-1", "W-1", "W-2"].count(id => earned_by_month(id).contains("2026-03"))
 }

@@ -1,8 +1,10 @@
 import server/scenarios
 import ./scenes { cancel, close, get_schedule, remove, schedule_rows, sell, upload, with_server }
-import ./washers { upload_washers_curve }
+import ./washers { sell_first_washer, upload_washers_curve }
 
 with scenarios
+
+const header = "month,contract,line,price_cents,earned_cents,refund_cents,earned_to_date_cents,unearned_cents\r\n"
 
 fn sell_out_of_id_order() {
   upload_washers_curve()
@@ -20,9 +22,24 @@ test "a closed month's schedule is a CSV file with a row for each contract" {
     expect reply.header("content-type") == "text/csv; charset=utf-8"
     expect reply.header("content-disposition").contains("schedule-2026-01.csv")
     expect reply.body
-      == "month,contract,line,price_cents,earned_cents,refund_cents,earned_to_date_cents,unearned_cents\r\n"
+      == header
         + "2026-01,W-1,washers,1000,100,0,100,900\r\n"
         + "2026-01,W-2,washers,2000,0,0,0,2000\r\n"
+  })
+}
+
+test "a contract that's fully earned is in no schedule, until a cancellation takes it all back" {
+  with_server(() => {
+    sell_first_washer()
+    for month in 1..=4 { _ = close("2026-0{month}") }
+    expect close("2026-05").int_at("totals.contracts") == 0
+    may = get_schedule("2026-05")
+    expect may.status() == 200 and may.body == header
+
+    expect cancel("W-1", "2026-01-01").json_at("cancellation")
+      == `{"date":"2026-01-01","refund_cents":12000,"booked_in":"2026-06"}`
+    _ = close("2026-06")
+    expect schedule_rows("2026-06") == ["2026-06,W-1,washers,12000,-12000,12000,0,0"]
   })
 }
 
