@@ -54,13 +54,15 @@ fn add_routes(edit router: http.Router<Text>, batch_size: BatchSize) {
   router.health("/healthz", () => true)
 }
 
-fn main() {
+// `defaults` lets a test run the same server under tighter limits.
+fn serve(defaults: http.Config) {
   system.private_file_modes()  // so that this machine's other users can't read what it saves
   host = settings.host("HOST") else "127.0.0.1"
   port = settings.port("PORT") else 8080
   batch_size = settings.int("CLOSE_BATCH", 1, max_batch_size) else 500
   tokens = access.Tokens.from_env()
   http_config = http.Config {
+    ..defaults,
     max_body: 65_536,
     logged_params: ["line", "effective", "id", "month"],
   }
@@ -81,3 +83,5 @@ fn main() {
     })
   }
 }
+
+fn main() { serve(http.Config {}) }

@@ -5,7 +5,7 @@ import server/request_search
 import server/scenarios { run_command, served_routes, start }
 import ./scenes {
   accountant, actuary, cancel, close, get_schedule, preview, remove, schedule_rows, sell, seller,
-  upload, with_server,
+  server_settings, upload, with_server,
 }
 
 with scenarios
@@ -41,7 +41,7 @@ test "no sequence of requests breaks a rule" (seed: request_search.Seed) {
 }
 
 test "the server won't start if two teams share a token" {
-  scenarios.run(main, autostart: false, settings: scenes.server_settings, () => {
+  scenarios.run(main, autostart: false, settings: server_settings(), () => {
     ended = run_command(
       each(
         "SALES_TOKENS=ann:token-of-the-actuary",
@@ -57,7 +57,7 @@ test "the server won't start if two teams share a token" {
 fn exists(path: Path) -> Bool { scenarios.main_host().run_function(() => io.exists(path)) }
 
 test "the server won't start, or make its data folder, with a batch size that's out of range" {
-  scenarios.run(main, autostart: false, settings: scenes.server_settings, () => {
+  scenarios.run(main, autostart: false, settings: server_settings(), () => {
     ended = run_command("DATA=books CLOSE_BATCH={each(0, 1001)}")
     expect ended.exit_code == 2 and ended.stderr.contains("CLOSE_BATCH")
     expect not exists("books")
@@ -67,30 +67,15 @@ test "the server won't start, or make its data folder, with a batch size that's 
   })
 }
 
-// The same routes, with so little memory for a request that a few thousand contracts don't fit.
-fn serve_small_requests() {
-  tokens = access.Tokens.from_env()
-  with saved_state.Store = database.open() {
-    http.serve(
-      "127.0.0.1",
-      scenarios.port,
-      http.Config { memory: 512 << 10 },
-      request => tokens.sign_in(request),
-      http.coded_errors,
-      router => add_routes(edit router, max_batch_size),
-      store: database.upkeep(),
-    )
-  }
-}
-
+// The same server, with so little memory for a request that a few thousand contracts don't fit.
 fn main_with_small_requests() -> u8 {
-  serve_small_requests() catch _ { return 1 }
+  serve(http.Config { memory: 512 << 10 }) catch _ { return 1 }
   0
 }
 
 test "no route needs memory for every contract" {
   set_time_limit(120s)
-  scenarios.run(main_with_small_requests, settings: scenes.server_settings, () => {
+  scenarios.run(main_with_small_requests, settings: server_settings(max_batch_size), () => {
     (line, ids) = ("l".repeat(100), List.filled_by(5000, number => number.zero_pad(100)))
     _ = upload(line, "2026-01-01", [400_000, 1_000_000])
     for id in ids { _ = sell(id, line, 1000, "2026-01-01") }

@@ -4,22 +4,33 @@ import json
 import server/scenarios { Reply, TestClient, as_user, becomes_true }
 import ./main
 
-pub const server_settings: List<Str> = [
-  "CLOSE_BATCH=2",  // so that a few contracts take several batches
-  "ACTUARY_TOKENS=ann:token-of-the-actuary",
-  "SALES_TOKENS=sam:token-of-the-seller",
-  "FINANCE_TOKENS=fay:token-of-the-accountant",
-]
+pub const actuary_token = "token-of-the-actuary"
+pub const seller_token = "token-of-the-seller"
+pub const accountant_token = "token-of-the-accountant"
 
-pub fn with_server(scene: fn()) { scenarios.run(main.main, settings: server_settings, scene) }
+pub fn server_variables(batch_size: Int) -> Map<Text, Text> {
+  Map.of_pairs([
+    ("CLOSE_BATCH", "{batch_size}"),
+    ("ACTUARY_TOKENS", "ann:{actuary_token}"),
+    ("SALES_TOKENS", "sam:{seller_token}"),
+    ("FINANCE_TOKENS", "fay:{accountant_token}"),
+  ])
+}
+
+// The usual batch is small, so that a few contracts take several.
+pub fn server_settings(batch_size: Int = 2) -> List<Text> {
+  server_variables(batch_size).map((name, value) => "{name}={value}")
+}
+
+pub fn with_server(scene: fn()) { scenarios.run(main.main, settings: server_settings(), scene) }
 
 fn client(name: Str, token: Str) -> TestClient {
   as_user(name).with_header("authorization", "Bearer {token}")
 }
 
-pub fn actuary() -> TestClient { client("ann", "token-of-the-actuary") }
-pub fn seller() -> TestClient { client("sam", "token-of-the-seller") }
-pub fn accountant() -> TestClient { client("fay", "token-of-the-accountant") }
+pub fn actuary() -> TestClient { client("ann", actuary_token) }
+pub fn seller() -> TestClient { client("sam", seller_token) }
+pub fn accountant() -> TestClient { client("fay", accountant_token) }
 
 pub fn curve_body(points: [Int]) -> Text { json.object().put("cumulative_ppm", points).finish() }
 

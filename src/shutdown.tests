@@ -7,28 +7,18 @@ import server/fakes { FakeSignal }
 import server/saved_state
 import ./main
 import ./samples { month_of }
+import ./scenes { accountant_token, actuary_token, seller_token, server_variables }
 import ./state { database }
 
-fn environment() -> FakeEnv {
-  FakeEnv {
-    vars: Map.of_pairs([
-      ("CLOSE_BATCH", "1"),
-      ("ACTUARY_TOKENS", "ann:token-of-the-actuary"),
-      ("SALES_TOKENS", "sam:token-of-the-seller"),
-      ("FINANCE_TOKENS", "fay:token-of-the-accountant"),
-    ]),
-  }
-}
-
-with Env = environment(),
+with Env = FakeEnv { vars: server_variables(batch_size: 1) },
   Network = new_fake_network(no_faults),
   Net = FakeNet {},
   Fs, Disk, FileInfo, FileControl = FakeDisk.new()
 
 // Sends a request that has to succeed, and returns the body of its reply.
-fn send(who: Str, request_line: Str, body: Str = "") -> Text {
+fn send(token: Str, request_line: Str, body: Str = "") -> Text {
   request = "{request_line} HTTP/1.1\r\nhost: localhost\r\nconnection: close\r\n"
-    + "authorization: Bearer token-of-the-{who}\r\n"
+    + "authorization: Bearer {token}\r\n"
     + "content-type: application/json\r\ncontent-length: {body.size}\r\n\r\n{body}"
   (reply, _) = fakes.send_request(8080, request, false, 0)
   expect reply.starts_with("HTTP/1.1 20")
@@ -56,13 +46,17 @@ const request_delay = 10ms  // `fakes.send_request` waits this long before it co
 const contract_count = 12
 
 fn load_books() {
-  _ = send("actuary", "PUT /lines/fans/curves/2026-01-01", `{"cumulative_ppm":[333333,1000000]}`)
+  _ = send(
+    actuary_token,
+    "PUT /lines/fans/curves/2026-01-01",
+    `{"cumulative_ppm":[333333,1000000]}`,
+  )
   for number in 1..=contract_count {
     sale = json.object().put("id", "F-{number}").put("line", "fans").put("sold_on", "2026-01-01")
-    _ = send("seller", "POST /contracts", sale.put("price_cents", number * 1001).finish())
+    _ = send(seller_token, "POST /contracts", sale.put("price_cents", number * 1001).finish())
   }
 
-  _ = send("seller", "POST /contracts/F-7/cancel", `{"date":"2026-01-20"}`)
+  _ = send(seller_token, "POST /contracts/F-7/cancel", `{"date":"2026-01-20"}`)
 }
 
 // How many contracts January's close had posted when the server stopped.
@@ -80,18 +74,18 @@ fn close_with_shutdown(began: MonotonicTime, time_to_close: Duration) -> Outcome
   Env.vars["DATA"] = "data-{time_to_close.ms()}"
   serve_for(began, 5s, () => load_books())
   serve_for(began, 1s + request_delay + time_to_close, () => {
-    _ = send("accountant", "POST /months/2026-01/close")
+    _ = send(accountant_token, "POST /months/2026-01/close")
   })
 
   posted_before_shutdown = posted_so_far()
 
   serve_for(began, 1m, () => {
-    _ = send("accountant", "POST /months/2026-01/close")
+    _ = send(accountant_token, "POST /months/2026-01/close")
     _ = tasks.sleep(30s)
     Outcome {
       posted_before_shutdown,
-      totals: send("accountant", "GET /months/2026-01"),
-      schedule: send("accountant", "GET /months/2026-01/schedule.csv"),
+      totals: send(accountant_token, "GET /months/2026-01"),
+      schedule: send(accountant_token, "GET /months/2026-01/schedule.csv"),
     }
   })
 }
