@@ -6,7 +6,7 @@ import server/store
 import ./closing { max_batch_size }
 import ./contract { Contract }
 import ./curve { million }
-import ./curve_routes { max_months }
+import ./curve_routes { max_curve_months }
 import ./earning { Sale }
 import ./samples { curve_of, date, month_of }
 import ./state { ContractIndexes }
@@ -30,10 +30,10 @@ const shelf = saved_state.Database<Shelf>.new()
 // It has the longest name and curve and the highest price, has earned in every month that it can,
 // and is then canceled.
 fn largest_contract() -> Contract {
-  curve = curve_of(List.filled_by(max_months, age => (age + 1) * million / max_months))
+  curve = curve_of(List.filled_by(max_curve_months, age => (age + 1) * million / max_curve_months))
   sale = Sale { price: 10_000_000_000, sold_on: date("1920-01-15"), curve }
   first = month_of("1920-01")
-  last = first.plus_months(max_months + 1) else panic("that's a month")
+  last = first.plus_months(max_curve_months + 1) else panic("that's a month")
   var contract = Contract("l".repeat(100), sale, sale.sold_on, first)
   contract.cancel(last.first_day(), last)
   for month in first.through(last) { _ = contract.post(month, []) }

@@ -18,9 +18,9 @@ pub fn add_routes(edit router: http.Router<Text>) {
 }
 
 // A hundred years of months is far more than any appliance lasts.
-pub const max_months = 1200
+pub const max_curve_months = 1200
 
-type Points = List<Ppm> where it.size <= max_months, "can have at most 1200 months"
+type Points = List<Ppm> where it.size <= max_curve_months, "can have at most 1200 months"
 
 pub data Upload { cumulative_ppm: Points }
 pub Upload is Json

@@ -22,13 +22,13 @@ pub fn add_routes(edit router: http.Router<Text>) {
   }))
 }
 
-const max_months = 120
+const max_report_months = 120
 
 data Query { first: YearMonth, last: YearMonth, line: Code? }
 Query is http.Query { null_is_none = false }  // so that a blank `line` doesn't mean every line
 
 fn Query.months(self) -> List<YearMonth> {
-  if not (0 <= @first.months_until(@last) < max_months) {
+  if not (0 <= @first.months_until(@last) < max_report_months) {
     fail error.bad_request("a report covers 1 to 120 months, from first to last")
   }
 

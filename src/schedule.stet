@@ -12,11 +12,11 @@ import ./state { State, database }
 
 pub fn add_routes(edit router: http.Router<Text>) {
   // An export may pass any number of contracts that aren't in its month, with nothing to send. It
-  // lets other requests in between its batches.
+  // lets other requests in between its chunks.
   router.any_cpu(group => group.stream("GET /months/:month/schedule.csv", download))
 }
 
-data Line {
+data ScheduleRow {
   month: YearMonth,
   contract: Text,
   line: Text,
@@ -27,15 +27,15 @@ data Line {
   unearned_cents: Int,
 }
 
-Line is csv.Csv
+ScheduleRow is csv.Csv
 
-// Returns none if the month's close left the contract out. A line is as of the end of its month, so
+// Returns none if the month's close left the contract out. A row is as of the end of its month, so
 // it mustn't show anything that was booked later.
-fn line_for(id: Str, contract: Contract, month: YearMonth) -> Line? {
+fn row_for(id: Str, contract: Contract, month: YearMonth) -> ScheduleRow? {
   claim (result is not none) == contract.earned.has(month)
-  claim if result is some(line) {
-    line.earned_cents == earned_in(contract, month)
-      and line.refund_cents == refunded_in(contract, month)
+  claim if result is some(row) {
+    row.earned_cents == earned_in(contract, month)
+      and row.refund_cents == refunded_in(contract, month)
   }
 
   earned = try contract.earned.get(month)
@@ -45,7 +45,7 @@ fn line_for(id: Str, contract: Contract, month: YearMonth) -> Line? {
     if posted <= month { to_date += amount }
   }
 
-  Line {
+  ScheduleRow {
     month,
     contract: id,
     line: contract.line,
@@ -57,23 +57,23 @@ fn line_for(id: Str, contract: Contract, month: YearMonth) -> Line? {
   }
 }
 
-// How many contracts an export looks at before it sends their lines.
-const batch_size = 200
+// How many contracts an export looks at before it sends their rows.
+const contracts_per_chunk = 200
 
-// Writes the lines of the next contracts, and returns the last one's id, or none if none was left.
-fn write_batch(state: State, month: YearMonth, after: Text?, edit sheet: csv.Writer) -> Text? {
+// Writes the rows of the next contracts, and returns the last one's id, or none if none was left.
+fn write_chunk(state: State, month: YearMonth, after: Text?, edit sheet: csv.Writer) -> Text? {
   var last: Text? = none
-  for row in state.contracts.all().after(after).limit(batch_size) {
-    last = row.key()
-    line = line_for(row.key(), row.value(), month) else continue
-    sheet.write_record(line) catch _ { panic("a line has only plain cells") }
+  for stored in state.contracts.all().after(after).limit(contracts_per_chunk) {
+    last = stored.key()
+    row = row_for(stored.key(), stored.value(), month) else continue
+    sheet.write_record(row) catch _ { panic("a row has only plain cells") }
   }
 
   last
 }
 
-// Each batch reads the books afresh, so a slow client holds nothing up. They still make one
-// schedule, since a closed month's lines never change, come or go.
+// Each chunk reads the books afresh, so a slow client holds nothing up. They still make one
+// schedule, since a closed month's rows never change, come or go.
 fn download(_: SignedIn<Text>, edit out: http.Stream, month: YearMonth) {
   if error.found(database.state().closes.get(month)).progress is not none {
     fail error.conflict("the month is still closing", code: "still_closing")
@@ -81,10 +81,10 @@ fn download(_: SignedIn<Text>, edit out: http.Stream, month: YearMonth) {
 
   var sheet = csv.Writer.for_programs(',')
   out.send_with(sheets.download("schedule-{month}.csv", copy sheet), to => {
-    sheet.write_header<Line>()
+    sheet.write_header<ScheduleRow>()
     var last: Text? = none
     loop {
-      last = write_batch(database.state(), month, last, edit sheet)
+      last = write_chunk(database.state(), month, last, edit sheet)
       to.add(sheet.take_text())
       if last is none { break }
       if not tasks.yield_now() { fail error.new(503, "the export was canceled") }

@@ -62,21 +62,21 @@ test "a schedule stays the same through later refits, sales and cancellations" {
   })
 }
 
-test "a schedule goes on past whole batches of later sales, even as they come and go" {
+test "a schedule goes on past whole chunks of later sales, even as they come and go" {
   set_time_limit(120s)
   with_server(() => {
     sell_out_of_id_order()
-    for number in 0..2 * batch_size {
+    for number in 0..2 * contracts_per_chunk {
       _ = sell("W-1.{number.zero_pad(3)}", "washers", 500, "2026-02-01")
     }
 
     _ = close("2026-01")
 
-    // The first batch ends with the sale that's removed.
+    // The first chunk ends with the sale that's removed.
     (rows, _) = tasks.all(
       () => schedule_rows("2026-01"),
       () => {
-        expect remove("W-1.{(batch_size - 2).zero_pad(3)}").status() == 200
+        expect remove("W-1.{(contracts_per_chunk - 2).zero_pad(3)}").status() == 200
         expect sell("W-3", "washers", 500, "2026-01-01").status() == 201
       },
     )

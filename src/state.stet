@@ -9,7 +9,7 @@ import ./earning { Refit }
 import ./proofs/balances { keeps_begun_months }
 import ./proofs/books { has_curves_in_force, totals_add_up }
 import ./proofs/progress { has_right_figures }
-import ./proofs/refits { CurveRow, are_the_refit_rows, is_in_order, is_refit, refits_among }
+import ./proofs/refits { CurveRow, are_the_refit_rows, is_sorted_by_key, is_refit, refits_among }
 import ./proofs/reruns { keeps_entries_due }
 
 // A contract's id, or a product line's name. It goes in paths and in the ledger's CSV, so it can't
@@ -182,8 +182,8 @@ pub fn State.refits(self, line: Text, effective: Date, month: YearMonth) -> List
 
   prove every row in rows { @curves.entries().has(row) }
   rows.reverse()
-  prove is_in_order(rows)
-  prove is_in_order(@curves.entries())
+  prove is_sorted_by_key(rows)
+  prove is_sorted_by_key(@curves.entries())
   proof are_the_refit_rows(rows, @curves.entries(), line, effective, month)
   rows.map((((_, date), curve)) => Refit { month: date.year_month(), curve })
 }

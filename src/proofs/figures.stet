@@ -25,7 +25,7 @@ pub spec fn terms_of(contract: Contract) -> Terms {
 }
 
 // No close settles a cancellation before one has taken in the sale.
-pub spec fn Terms.is_in_order(self) -> Bool {
+pub spec fn Terms.books_sale_first(self) -> Bool {
   if @cancellation is some(canceled) { canceled.booked_in >= @booked_in } else { true }
 }
 
@@ -89,7 +89,7 @@ pub spec fn is_up_to_date(
     terms.total_before(curves, latest)
   }
 
-  contract.total_earned() == total and terms.is_in_order() and every month: YearMonth {
+  contract.total_earned() == total and terms.books_sale_first() and every month: YearMonth {
     if month < latest or (month == latest and is_reached) {
       terms.calls_for(curves, month, contract.earned.get(month))
     } else {
@@ -117,7 +117,7 @@ pub proof fn months_join(terms: Terms, curves: [CurveRow], month: YearMonth, nex
 
 // Only the settling of a cancellation takes back what was earned.
 pub proof fn only_cancellations_reverse(terms: Terms, curves: [CurveRow], month: YearMonth) {
-  require terms.is_in_order(), terms.cancellation?.booked_in != month
+  require terms.books_sale_first(), terms.cancellation?.booked_in != month
 
   claim terms.total_before(curves, month) <= terms.total_after(curves, month)
 
@@ -185,7 +185,7 @@ pub proof fn unposted_is_up_to_date(
 ) {
   require contract.earned.is_empty()
   require latest < contract.booked_in or (latest == contract.booked_in and not is_reached)
-  require terms_of(contract).is_in_order()
+  require terms_of(contract).books_sale_first()
 
   claim is_up_to_date(contract, curves, latest, is_reached)
 }

@@ -52,7 +52,7 @@ pub spec fn is_booked_in_time(contract: Contract, place: Place?) -> Bool {
 
 pub spec fn is_right(id: Text, contract: Contract, curves: [CurveRow], place: Place?) -> Bool {
   opaque
-  is_booked_in_time(contract, place) and terms_of(contract).is_in_order() and match place {
+  is_booked_in_time(contract, place) and terms_of(contract).books_sale_first() and match place {
     some(at) => is_up_to_date(contract, curves, at.month, at.has_reached(id, contract))
     none => contract.earned.is_empty()
   }

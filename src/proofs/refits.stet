@@ -25,7 +25,7 @@ pub spec fn refits_among(
     .map(row => Refit { month: row.0.1.year_month(), curve: row.1 })
 }
 
-pub spec fn is_in_order(rows: [CurveRow]) -> Bool { rows.strictly_sorted((a, b) => a.0 < b.0) }
+pub spec fn is_sorted_by_key(rows: [CurveRow]) -> Bool { rows.strictly_sorted((a, b) => a.0 < b.0) }
 
 // Rows that are in order, and are just the refits, can only be one list.
 pub proof fn are_the_refit_rows(
@@ -35,7 +35,7 @@ pub proof fn are_the_refit_rows(
   effective: Date,
   month: YearMonth,
 ) {
-  require is_in_order(found), is_in_order(rows)
+  require is_sorted_by_key(found), is_sorted_by_key(rows)
   require every row in found { rows.has(row) and is_refit(row, line, effective, month) }
   require every row in rows {
     if is_refit(row, line, effective, month) { found.has(row) }
