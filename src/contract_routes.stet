@@ -5,13 +5,14 @@ import time { Date, YearMonth }
 import server/http { Created, Request, Response, SignedIn }
 import server/verbs { Verbs }
 import ./access { Seller }
+import ./code { Code }
 import ./contract { Amount, CancelError, Contract }
 import ./earning { Cents, Sale }
 import ./paging { Paging }
 import ./proofs/balances { keeps_begun_months }
 import ./proofs/progress { cancellation_keeps_figures, has_right_figures, sale_keeps_figures }
 import ./proofs/reruns { keeps_entries_due }
-import ./state { Code, State, database }
+import ./state { State, database }
 
 pub fn add_routes(edit router: http.Router<Text>) {
   router.write("POST /contracts", post_contract)

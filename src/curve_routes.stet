@@ -5,12 +5,13 @@ import time { Date }
 import server/http { Request, Response, SignedIn }
 import server/verbs { Verbs }
 import ./access { Actuary }
+import ./code { Code }
 import ./curve { Curve, Ppm }
 import ./paging { Paging }
 import ./proofs/balances { curve_keeps_amounts, keeps_begun_months }
 import ./proofs/progress { curve_keeps_figures, has_right_figures }
 import ./proofs/reruns { curve_keeps_entries, keeps_entries_due }
-import ./state { Code, State, database }
+import ./state { State, database }
 
 pub fn add_routes(edit router: http.Router<Text>) {
   router.write("PUT /lines/:line/curves/:effective", put_curve)

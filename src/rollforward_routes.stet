@@ -8,9 +8,10 @@ import server/http { Request, Response, SignedIn }
 import server/sheets
 import server/verbs { Verbs }
 import ./access { Actuary }
+import ./code { Code }
 import ./curve_routes { Upload, record_curve }
 import ./rollforward { Amounts, Report, Status, report }
-import ./state { Code, State, database }
+import ./state { State, database }
 
 pub fn add_routes(edit router: http.Router<Text>) {
   // A report takes time for each contract, and how many there are is no reason to refuse it. The

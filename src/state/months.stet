@@ -1,0 +1,90 @@
+// Lookups of how far the months' closes have got.
+part of state
+
+// A month is open until its close, or a later month's, has begun.
+pub spec fn State.is_open(self, month: YearMonth) -> Bool {
+  every (begun, _) in @closes.entries() { begun < month }
+}
+
+fn State.latest_close(self) -> YearMonth? {
+  claim if result is some(latest) { @closes.row(latest) is not none }
+  claim every month: YearMonth {
+    if @closes.row(month) is not none { result is some(latest) and month <= latest }
+  }
+
+  @closes.all().reversed().first().map(row => row.key())
+}
+
+fn month_after(month: YearMonth) -> YearMonth {
+  claim month.months_until(result) == 1
+
+  month.plus_months(1) else panic("a month has ended before it's closed")
+}
+
+// The month after the latest close, or else that of the earliest sale. It's none until something
+// has been sold.
+pub fn State.next_to_close(self) -> YearMonth? {
+  claim if result is some(next) { @is_open(next) }
+  claim if any begun: YearMonth { @closes.row(begun) is not none } {
+    result is some(next) and any latest: YearMonth {
+      @closes.row(latest) is not none and latest.months_until(next) == 1
+    }
+  } else {
+    every id: Text {
+      if @contracts.row(id) is some(contract) {
+        result is some(next) and next <= contract.sale.sold_on.year_month()
+      }
+    }
+  }
+
+  if @latest_close() is some(latest) { return month_after(latest) }
+
+  earliest = @contracts.all_by(it => it.sold_on).limit(1).values()
+  earliest.first().map(contract => contract.sale.sold_on.year_month())
+}
+
+pub fn State.month_in_progress(self) -> YearMonth? {
+  latest = try @latest_close()
+  if @closes.get(latest)?.progress is not none { latest } else { none }
+}
+
+// Whether the close of `month`, or of a later month, has finished.
+pub fn State.has_finished_close_since(self, month: YearMonth) -> Bool {
+  claim result == any later: YearMonth {
+    later >= month and @closes.row(later) is some(close) and close.progress is none
+  }
+
+  @closes.all().from(month).values().any(close => close.progress is none)
+}
+
+// Whether `month` is the first that's open, counting from that of `date`.
+pub spec fn State.is_first_open(self, month: YearMonth, date: Date) -> Bool {
+  month >= date.year_month() and @is_open(month) and every earlier: YearMonth {
+    if date.year_month() <= earlier < month { not @is_open(earlier) }
+  }
+}
+
+// The month whose close takes in something that happened on `date`, and is being recorded now.
+// That's its own month, unless that close has already begun.
+pub fn State.booking_month(self, date: Date) -> YearMonth {
+  claim @is_first_open(result, date)
+
+  month = date.year_month()
+  if @latest_close() is some(latest) and month <= latest { month_after(latest) } else { month }
+}
+
+// Whether a curve that took effect on `date` would reach into a close that has begun. A line that
+// has no sales is in no close, so its history can be loaded at any time.
+pub fn State.has_close_since(self, line: Text, date: Date) -> Bool {
+  claim result
+    == (not @is_open(date.year_month()) and any id: Text { @sale_date(id, line) is not none })
+
+  @booking_month(date) != date.year_month() and @last_sale(line) is not none
+}
+
+// Whether the close of `month`, or of a later month, has begun.
+pub fn State.has_begun_close_since(self, month: YearMonth) -> Bool {
+  claim result == not @is_open(month)
+
+  @latest_close() is some(latest) and month <= latest
+}

@@ -1,0 +1,162 @@
+// The rules that every change to the stored data has to pass.
+part of state
+
+// The rules check a sale's curve, a booking and a removal by these three, and not by the lookups
+// that the routes use, so that one slip can't pass both.
+fn State.gives_curve_of(self, contract: Contract) -> Bool {
+  claim result == @is_in_force(
+    contract.line, contract.curve_effective, contract.sale.curve, contract.sale.sold_on,
+  )
+
+  (effective, sold_on) = (contract.curve_effective, contract.sale.sold_on)
+  keys = @curves.all().under(contract.line).keys()
+  @curves.get((contract.line, effective)) == some(contract.sale.curve)
+    and effective <= sold_on
+    and keys.all(((_, other)) => other <= effective or other > sold_on)
+}
+
+fn State.allows_booking(self, date: Date, month: YearMonth) -> Bool {
+  claim result == @is_first_open(month, date)
+
+  follows_a_close = month.plus_months(-1) is some(previous) and @closes.has(previous)
+  later = @closes.all().from(month).keys()
+  is_open = later.is_empty()
+  prove if later.first() is some(begun) {
+    begun >= month and @closes.row(begun) is some(close) and @closes.entries().has((begun, close))
+  }
+
+  prove is_open == @is_open(month)
+  prove if is_open and month.plus_months(-1) is some(previous) {
+    follows_a_close == not @is_open(previous)
+  }
+
+  is_open and (month == date.year_month() or (month > date.year_month() and follows_a_close))
+}
+
+fn State.allows_removal(self, contract: Contract) -> Bool {
+  claim result == (contract.earned.is_empty() and @is_open(contract.booked_in))
+
+  later = @closes.all().from(contract.booked_in).keys()
+  prove if later.first() is some(begun) {
+    begun >= contract.booked_in
+      and @closes.row(begun) is some(close)
+      and @closes.entries().has((begun, close))
+  }
+
+  contract.earned.is_empty() and later.is_empty()
+}
+
+fn State.is_closing(self, month: YearMonth) -> Bool { @closes.get(month)?.progress is not none }
+
+pub State is saved_state.Stored {
+  // This runs after every change, whichever route or job made it. If a rule is broken, nothing is
+  // saved. state.tests breaks each on purpose.
+  fn rules(before: State, after: State, edit tx: Tx) {
+    // A new table won't compile until it's listed here.
+    State { curves, contracts, closes } = after
+
+    history_kept = contracts.all_changes(before.contracts, (_, was, now) => {
+      earlier = was else return true
+      later = now else return before.allows_removal(earlier)
+      later.continues(earlier)
+    })
+
+    kept_history =
+      tx.keeps_rule("a contract keeps its terms, its earnings and its refund", history_kept)
+    proved require kept_history
+
+    refunds_stay = contracts.all_changes(before.contracts, (_, was, now) => {
+      was?.cancellation is none or now?.cancellation == was?.cancellation
+    })
+
+    kept_refunds = tx.keeps_rule("a refund never changes, and never leaves the books", refunds_stay)
+    proved require kept_refunds
+
+    posted_by_close = contracts.all_changes(before.contracts, (_, was, now) => {
+      later = now else return true
+      every month, _ in later.earned {
+        (was is some(earlier) and earlier.earned.has(month)) or before.is_closing(month)
+      }
+    })
+
+    kept_posting = tx.keeps_rule("a month is posted only during its close", posted_by_close)
+    proved require kept_posting
+
+    stays_closed = closes.all_old_rows(before.closes, close => close.progress is not none)
+    kept_closed = tx.keeps_rule("a closed month stays as it is", stays_closed)
+    proved require kept_closed
+
+    by_actuary = curves.all_changes(before.curves, (_, _, _) => tx.role == Team.actuaries.role)
+    tx.guard_rule("only an actuary changes a curve", by_actuary)
+
+    going_forward = curves.all_changes(before.curves, ((line, effective), _, _) => {
+      not before.has_sale_since(line, effective) and not before.has_close_since(line, effective)
+    })
+
+    tx.guard_rule("a curve changes only after its line's sales and closes", going_forward)
+
+    by_sales = contracts.all_changes(before.contracts, (_, was, now) => {
+      tx.role == Team.sales.role
+        or (was is some(earlier)
+          and now is some(later)
+          and earlier.cancellation == later.cancellation)
+    })
+
+    tx.guard_rule("only sales add, cancel or remove a contract", by_sales)
+
+    has_curve = contracts.all_changes(before.contracts, (_, was, now) => {
+      was is not none or (now is some(new) and after.gives_curve_of(new))
+    })
+
+    kept_curve = tx.keeps_rule("a sale has the curve in force on its date", has_curve)
+    proved require kept_curve
+
+    sale_booked = contracts.all_changes(before.contracts, (_, was, now) => {
+      was is not none
+        or (now is some(new) and before.allows_booking(new.sale.sold_on, new.booked_in))
+    })
+
+    kept_sale_booked = tx.keeps_rule("a sale is booked in the first open month", sale_booked)
+    proved require kept_sale_booked
+
+    cancellation_booked = contracts.all_changes(before.contracts, (_, was, now) => {
+      if was?.cancellation is not none { return true }
+      canceled = now?.cancellation else return true
+      before.allows_booking(canceled.date, canceled.booked_in)
+    })
+
+    kept_cancellation_booked =
+      tx.keeps_rule("a cancellation is booked in the first open month", cancellation_booked)
+    proved require kept_cancellation_booked
+
+    begun_properly = closes.all_changes(before.closes, (month, was, _) => {
+      was is not none
+        or (tx.role == Team.finance.role
+          and before.next_to_close() == month
+          and before.month_in_progress() is none)
+    })
+
+    tx.guard_rule("finance closes one month at a time, in order", begun_properly)
+
+    totals_match = contracts.total_change(before.contracts, contract => contract.total_earned())
+      == closes.total_change(before.closes, close => close.earned)
+    tx.guard_rule("the months' totals add up to what the contracts earned", totals_match)
+
+    refunds_match = contracts.total_change(before.contracts, contract => contract.settled_refund())
+      == closes.total_change(before.closes, close => close.refunded)
+    tx.guard_rule("the months' refunds add up to what the contracts were refunded", refunds_match)
+
+    counts_match = contracts.total_change(before.contracts, contract => contract.earned.size)
+      == closes.total_change(before.closes, close => close.contracts)
+    tx.guard_rule("the months count each contract that they post, once", counts_match)
+
+    // These are about all of the rows, so they're proved for every route and job, and never run.
+    if not tx.skips_proof {
+      proved require if has_curves_in_force(before) { has_curves_in_force(after) }
+      proved require if totals_add_up(before) { totals_add_up(after) }
+      proved require if has_right_figures(before) { has_right_figures(after) }
+      proved require keeps_entries_due(before, after)
+      proved require keeps_begun_months(before, after)
+    }
+  }
+}
