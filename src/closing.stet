@@ -25,7 +25,7 @@ pub fn begin(edit state: State, month: YearMonth, now: Moment) {
     == ((old state).closes.row(month) is not none
       or (month.last_day() < time.date(now)
         and (old state).next_to_close() == month
-        and (old state).month_in_progress() is none))
+        and (old state).month_being_closed() is none))
   claim if succeeds { state.closes.row(month) is not none }
 
   // A close can't be undone, so it never begins while the month still has a day to run.
@@ -48,7 +48,7 @@ pub fn begin(edit state: State, month: YearMonth, now: Moment) {
     fail error.conflict("months close in order, from that of the first sale", code: "out_of_order")
   }
 
-  if state.month_in_progress() is not none {
+  if state.month_being_closed() is not none {
     fail error.conflict("the month before is still closing", code: "still_closing")
   }
 
@@ -144,7 +144,7 @@ pub fn advance(edit state: State, month: YearMonth, batch_size: BatchSize) {
   proof batch_keeps_figures(old state, state, month, ids)
 }
 
-fn has_work() -> Bool { database.state().month_in_progress() is not none }
+fn has_work() -> Bool { database.state().month_being_closed() is not none }
 
 // Takes each close that has begun to its end, until the server stops. It waits for a close and not
 // for a time, as `jobs.when_due` would, since the clock may be set back. If a batch fails, the
@@ -152,7 +152,7 @@ fn has_work() -> Bool { database.state().month_in_progress() is not none }
 pub fn run(batch_size: BatchSize) {
   while store.on_sync.wait_until(forever, has_work) and not http.is_stopping() {
     http.finish_before_shutdown(() => database.change(rules.no_caller(), (state, _) => {
-      if state.month_in_progress() is some(month) { advance(edit state, month, batch_size) }
+      if state.month_being_closed() is some(month) { advance(edit state, month, batch_size) }
     }))
   }
 }

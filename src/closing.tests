@@ -183,7 +183,7 @@ test "how many batches a close takes doesn't depend on what's sold meanwhile" (
       )
     }
 
-    if state.month_in_progress() is not none { advance(edit state, january, batch_size) }
+    if state.month_being_closed() is not none { advance(edit state, january, batch_size) }
   }
 
   expect state.closes.get(january)

@@ -213,7 +213,7 @@ fn remove_sale(edit state: State, id: Code) -> Contract {
   contract = error.found(state.contracts.get(id))
 
   // A month's figures are fixed as its close begins, even if that hasn't reached this contract yet.
-  if state.has_begun_close_since(contract.booked_in) {
+  if state.stage_of(contract.booked_in) is not :open {
     fail error.conflict("a sale can be removed only while its month is open", code: "month_closed")
   }
 

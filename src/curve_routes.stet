@@ -65,7 +65,8 @@ pub fn record_curve(edit state: State, line: Code, effective: Date, curve: Curve
     )
   }
 
-  if state.has_close_since(line, effective) {
+  // A line that has no sales is in no close, so its history can be loaded at any time.
+  if state.stage_of(effective.year_month()) is not :open and state.has_sales(line) {
     fail error.conflict("a refit has to take effect in an open month", code: "month_closed")
   }
 

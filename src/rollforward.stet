@@ -242,8 +242,7 @@ pub fn report(state: State, lines: [Text], months: [YearMonth]) -> Report {
 
   claim result.months.size == months.size
   claim every at, rows in result.months {
-    rows.month == months[at]
-      and (rows.status is :closed) == state.has_finished_close_since(rows.month)
+    rows.month == months[at] and (rows.status is :closed) == (state.stage_of(rows.month) is :closed)
   }
 
   claim if has_right_figures(state) {
@@ -252,7 +251,7 @@ pub fn report(state: State, lines: [Text], months: [YearMonth]) -> Report {
 
   var rows = months.map(month => MonthRows {
     month,
-    status: if state.has_finished_close_since(month) { :closed } else { :forecast },
+    status: if state.stage_of(month) is :closed { :closed } else { :forecast },
     lines: [],
     total: Amounts {},
   })

@@ -4,7 +4,7 @@ import ../earning { earnings_never_fall }
 import ../state { State }
 import ./amounts { Column, amount_due, amount_for, contract_ids, line_due, same_sum, sum_due }
 import ./books { earned_in, refunded_in }
-import ./cents { close_leaves_none_out, is_closed }
+import ./cents { close_leaves_none_out }
 import ./figures { Terms, months_join, only_cancellations_reverse, terms_of }
 import ./progress { has_right_figures, is_right, place_in, refits_stay }
 import ./refits { CurveRow }
@@ -78,14 +78,14 @@ spec fn scheduled(state: State, line: Text, id: Text, month: YearMonth) -> (Int,
 }
 
 pub proof fn closed_row_is_its_schedule(state: State, line: Text, month: YearMonth) {
-  require has_right_figures(state), state.has_finished_close_since(month)
+  require has_right_figures(state), state.stage_of(month) is :closed
 
   claim line_due(state, line, month, :earned)
     == contract_ids(state).sum(id => scheduled(state, line, id, month).0)
   claim line_due(state, line, month, :refunded)
     == contract_ids(state).sum(id => scheduled(state, line, id, month).1)
 
-  prove is_closed(state, month)
+  prove state.is_final(month)
   prove every id: Text {
     scheduled(state, line, id, month)
       == (

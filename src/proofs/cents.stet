@@ -7,13 +7,9 @@ import ./figures { only_cancellations_reverse, terms_of }
 import ./progress { has_right_figures, is_right, place_in }
 import ./refits { later_curves_dont_count }
 
-pub spec fn is_closed(state: State, month: YearMonth) -> Bool {
-  not state.is_open(month) and state.closes.row(month)?.progress is none
-}
-
 // A closed month has every contract that belongs in it, with the right amount, and no other.
 pub proof fn close_leaves_none_out(state: State, id: Text, contract: Contract, month: YearMonth) {
-  require has_right_figures(state), is_closed(state, month)
+  require has_right_figures(state), state.is_final(month)
   require identical(state.contracts.row(id), some(contract))
 
   claim terms_of(contract).calls_for(state.curves.entries(), month, contract.earned.get(month))
@@ -23,7 +19,7 @@ pub proof fn close_leaves_none_out(state: State, id: Text, contract: Contract, m
 pub proof fn cancellation_loses_no_cent(state: State, id: Text, contract: Contract) {
   require has_right_figures(state), identical(state.contracts.row(id), some(contract))
 
-  claim if contract.cancellation is some(canceled) and is_closed(state, canceled.booked_in) {
+  claim if contract.cancellation is some(canceled) and state.is_final(canceled.booked_in) {
     contract.total_earned() + canceled.refund == contract.sale.price
       and contract.earned.has(canceled.booked_in)
   }
@@ -67,7 +63,7 @@ pub spec fn has_run_out(state: State, contract: Contract, month: YearMonth) -> B
 pub proof fn full_term_loses_no_cent(state: State, id: Text, contract: Contract, month: YearMonth) {
   require has_right_figures(state), identical(state.contracts.row(id), some(contract))
   require contract.cancellation is none, contract.booked_in <= month
-  require is_closed(state, month), has_run_out(state, contract, month)
+  require state.is_final(month), has_run_out(state, contract, month)
 
   claim contract.total_earned() == contract.sale.price
 

@@ -3,7 +3,7 @@
 import time { Date, YearMonth }
 import ../state { State }
 import ./books { earned_in, refunded_in }
-import ./cents { close_leaves_none_out, is_closed }
+import ./cents { close_leaves_none_out }
 import ./figures { Terms, terms_of }
 import ./progress { has_right_figures, refits_stay }
 import ./refits { CurveRow }
@@ -64,7 +64,7 @@ pub proof fn any_run_gives_the_same_figures(
   month: YearMonth,
 ) {
   require not begun.is_open(month), keeps_entries_due(begun, ended)
-  require has_right_figures(ended), is_closed(ended, month)
+  require has_right_figures(ended), ended.is_final(month)
 
   claim entry_posted(ended, id, month) == entry_due(begun, id, month)
 

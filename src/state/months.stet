@@ -1,9 +1,32 @@
-// Lookups of how far the months' closes have got.
+// Lookups of how far the months' closes have got. Code asks for a month's `stage_of`, and claims
+// can also say that it `is_open` or `is_final`.
 part of state
 
-// A month is open until its close, or a later month's, has begun.
+// A month is open until its close begins, and closed once that has finished. The months before the
+// first close have none of their own, and go through the stages with that one.
+pub type Stage = open | closing | closed
+
 pub spec fn State.is_open(self, month: YearMonth) -> Bool {
   every (begun, _) in @closes.entries() { begun < month }
+}
+
+// Whether no close has anything more to post to `month`. That's so of each closed month, and of
+// those before the first close as soon as it begins.
+pub spec fn State.is_final(self, month: YearMonth) -> Bool {
+  not @is_open(month) and @closes.row(month)?.progress is none
+}
+
+pub fn State.stage_of(self, month: YearMonth) -> Stage {
+  claim (result is :open) == @is_open(month)
+  claim (result is :closed) == any later: YearMonth {
+    later >= month and @closes.row(later) is some(close) and close.progress is none
+  }
+
+  has_begun = @latest_close() is some(latest) and month <= latest
+  if not has_begun { return :open }
+
+  has_finished = @closes.all().from(month).any(row => row.value().progress is none)
+  if has_finished { :closed } else { :closing }
 }
 
 fn State.latest_close(self) -> YearMonth? {
@@ -43,18 +66,9 @@ pub fn State.next_to_close(self) -> YearMonth? {
   earliest.first().map(contract => contract.sale.sold_on.year_month())
 }
 
-pub fn State.month_in_progress(self) -> YearMonth? {
+pub fn State.month_being_closed(self) -> YearMonth? {
   latest = try @latest_close()
   if @closes.get(latest)?.progress is not none { latest } else { none }
-}
-
-// Whether the close of `month`, or of a later month, has finished.
-pub fn State.has_finished_close_since(self, month: YearMonth) -> Bool {
-  claim result == any later: YearMonth {
-    later >= month and @closes.row(later) is some(close) and close.progress is none
-  }
-
-  @closes.all().from(month).values().any(close => close.progress is none)
 }
 
 // Whether `month` is the first that's open, counting from that of `date`.
@@ -71,20 +85,4 @@ pub fn State.booking_month(self, date: Date) -> YearMonth {
 
   month = date.year_month()
   if @latest_close() is some(latest) and month <= latest { month_after(latest) } else { month }
-}
-
-// Whether a curve that took effect on `date` would reach into a close that has begun. A line that
-// has no sales is in no close, so its history can be loaded at any time.
-pub fn State.has_close_since(self, line: Text, date: Date) -> Bool {
-  claim result
-    == (not @is_open(date.year_month()) and any id: Text { @sale_date(id, line) is not none })
-
-  @booking_month(date) != date.year_month() and @last_sale(line) is not none
-}
-
-// Whether the close of `month`, or of a later month, has begun.
-pub fn State.has_begun_close_since(self, month: YearMonth) -> Bool {
-  claim result == not @is_open(month)
-
-  @latest_close() is some(latest) and month <= latest
 }

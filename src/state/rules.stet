@@ -46,8 +46,6 @@ fn State.allows_removal(self, contract: Contract) -> Bool {
   contract.earned.is_empty() and later.is_empty()
 }
 
-fn State.is_closing(self, month: YearMonth) -> Bool { @closes.get(month)?.progress is not none }
-
 pub State is saved_state.Stored {
   // This runs after every change, whichever route or job made it. If a rule is broken, nothing is
   // saved. state.tests breaks each on purpose.
@@ -75,7 +73,8 @@ pub State is saved_state.Stored {
     posted_by_close = contracts.all_changes(before.contracts, (_, was, now) => {
       later = now else return true
       every month, _ in later.earned {
-        (was is some(earlier) and earlier.earned.has(month)) or before.is_closing(month)
+        (was is some(earlier) and earlier.earned.has(month))
+          or before.closes.get(month)?.progress is not none
       }
     })
 
@@ -90,7 +89,8 @@ pub State is saved_state.Stored {
     tx.guard_rule("only an actuary changes a curve", by_actuary)
 
     going_forward = curves.all_changes(before.curves, ((line, effective), _, _) => {
-      not before.has_sale_since(line, effective) and not before.has_close_since(line, effective)
+      not before.has_sale_since(line, effective)
+        and (before.stage_of(effective.year_month()) is :open or not before.has_sales(line))
     })
 
     tx.guard_rule("a curve changes only after its line's sales and closes", going_forward)
@@ -133,7 +133,7 @@ pub State is saved_state.Stored {
       was is not none
         or (tx.role == Team.finance.role
           and before.next_to_close() == month
-          and before.month_in_progress() is none)
+          and before.month_being_closed() is none)
     })
 
     tx.guard_rule("finance closes one month at a time, in order", begun_properly)

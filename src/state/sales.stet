@@ -39,6 +39,12 @@ fn State.last_sale(self, line: Text) -> Date? {
   latest.first().map(contract => contract.sale.sold_on)
 }
 
+pub fn State.has_sales(self, line: Text) -> Bool {
+  claim result == any id: Text { @sale_date(id, line) is not none }
+
+  @last_sale(line) is not none
+}
+
 pub fn State.has_sale_since(self, line: Text, date: Date) -> Bool {
   claim result == any id: Text { @sale_date(id, line) is some(sold_on) and sold_on >= date }
 
