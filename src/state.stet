@@ -40,7 +40,9 @@ pub ContractIndexes is store.Indexes<Text, Contract> {
 // How far a close has got. `last_turn` is none until its first batch.
 pub data Progress { last_turn: Turn? = none }
 
-// A close that was saved with a `last_id` starts over, and passes by what it has already posted.
+// Earlier builds saved two more fields. A close that was saved with a `last_id` starts over, and
+// passes by what it has already posted. `resume_at` was the time of the next batch, and is ignored,
+// since a close no longer waits for the clock.
 pub Progress is store.Row { removed = ["last_id", "resume_at"] }
 
 // A month whose close has begun, with its totals so far. It's closed once `progress` is none.

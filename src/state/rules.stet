@@ -1,6 +1,139 @@
 // The rules that every change to the stored data has to pass.
 part of state
 
+pub State is saved_state.Stored {
+  // This runs after every change, whichever route or job made it. If a rule is broken, nothing is
+  // saved. state.tests breaks each on purpose.
+  fn rules(before: State, after: State, edit tx: Tx) {
+    // A new table won't compile until it's listed here.
+    State { curves: _, contracts: _, closes: _ } = after
+
+    check_history(before, after, edit tx)
+    check_curves(before, after, edit tx)
+    check_sales(before, after, edit tx)
+    check_closes(before, after, edit tx)
+
+    // These are about all of the rows, so they're proved for every route and job, and never run.
+    if not tx.skips_proof {
+      proved require if has_curves_in_force(before) { has_curves_in_force(after) }
+      proved require if totals_add_up(before) { totals_add_up(after) }
+      proved require if has_right_figures(before) { has_right_figures(after) }
+      proved require keeps_entries_due(before, after)
+      proved require keeps_begun_months(before, after)
+    }
+  }
+}
+
+// What's in the books stays there.
+fn check_history(before: State, after: State, edit tx: Tx) {
+  history_kept = after.contracts.all_changes(before.contracts, (_, was, now) => {
+    earlier = was else return true
+    later = now else return before.allows_removal(earlier)
+    later.continues(earlier)
+  })
+
+  kept_history =
+    tx.keeps_rule("a contract keeps its terms, its earnings and its refund", history_kept)
+  proved require kept_history
+
+  refunds_stay = after.contracts.all_changes(before.contracts, (_, was, now) => {
+    was?.cancellation is none or now?.cancellation == was?.cancellation
+  })
+
+  kept_refunds = tx.keeps_rule("a refund never changes, and never leaves the books", refunds_stay)
+  proved require kept_refunds
+
+  posted_by_close = after.contracts.all_changes(before.contracts, (_, was, now) => {
+    later = now else return true
+    every month, _ in later.earned {
+      (was is some(earlier) and earlier.earned.has(month))
+        or before.closes.get(month)?.progress is not none
+    }
+  })
+
+  kept_posting = tx.keeps_rule("a month is posted only during its close", posted_by_close)
+  proved require kept_posting
+
+  stays_closed = after.closes.all_old_rows(before.closes, close => close.progress is not none)
+  kept_closed = tx.keeps_rule("a closed month stays as it is", stays_closed)
+  proved require kept_closed
+}
+
+// Who may change a curve, and for which dates.
+fn check_curves(before: State, after: State, edit tx: Tx) {
+  by_actuary = after.curves.all_changes(before.curves, (_, _, _) => tx.role == Team.actuaries.role)
+  tx.guard_rule("only an actuary changes a curve", by_actuary)
+
+  going_forward = after.curves.all_changes(before.curves, ((line, effective), _, _) => {
+    not before.has_sale_since(line, effective)
+      and (before.stage_of(effective.year_month()) is :open or not before.has_sales(line))
+  })
+
+  tx.guard_rule("a curve changes only after its line's sales and closes", going_forward)
+}
+
+// Who may record a sale or a cancellation, and how it's stored.
+fn check_sales(before: State, after: State, edit tx: Tx) {
+  by_sales = after.contracts.all_changes(before.contracts, (_, was, now) => {
+    tx.role == Team.sales.role
+      or (was is some(earlier)
+        and now is some(later)
+        and earlier.cancellation == later.cancellation)
+  })
+
+  tx.guard_rule("only sales add, cancel or remove a contract", by_sales)
+
+  has_curve = after.contracts.all_changes(before.contracts, (_, was, now) => {
+    was is not none or (now is some(new) and after.gives_curve_of(new))
+  })
+
+  kept_curve = tx.keeps_rule("a sale has the curve in force on its date", has_curve)
+  proved require kept_curve
+
+  sale_booked = after.contracts.all_changes(before.contracts, (_, was, now) => {
+    was is not none or (now is some(new) and before.allows_booking(new.sale.sold_on, new.booked_in))
+  })
+
+  kept_sale_booked = tx.keeps_rule("a sale is booked in the first open month", sale_booked)
+  proved require kept_sale_booked
+
+  cancellation_booked = after.contracts.all_changes(before.contracts, (_, was, now) => {
+    if was?.cancellation is not none { return true }
+    canceled = now?.cancellation else return true
+    before.allows_booking(canceled.date, canceled.booked_in)
+  })
+
+  kept_cancellation_booked =
+    tx.keeps_rule("a cancellation is booked in the first open month", cancellation_booked)
+  proved require kept_cancellation_booked
+}
+
+// Who may begin a close and when, and that its totals follow the contracts.
+fn check_closes(before: State, after: State, edit tx: Tx) {
+  begun_properly = after.closes.all_changes(before.closes, (month, was, _) => {
+    was is not none
+      or (tx.role == Team.finance.role
+        and before.next_to_close() == month
+        and before.month_being_closed() is none)
+  })
+
+  tx.guard_rule("finance closes one month at a time, in order", begun_properly)
+
+  totals_match = after.contracts.total_change(before.contracts, contract => contract.total_earned())
+    == after.closes.total_change(before.closes, close => close.earned)
+  tx.guard_rule("the months' totals add up to what the contracts earned", totals_match)
+
+  refunds_match = after.contracts.total_change(
+    before.contracts,
+    contract => contract.settled_refund(),
+  ) == after.closes.total_change(before.closes, close => close.refunded)
+  tx.guard_rule("the months' refunds add up to what the contracts were refunded", refunds_match)
+
+  counts_match = after.contracts.total_change(before.contracts, contract => contract.earned.size)
+    == after.closes.total_change(before.closes, close => close.contracts)
+  tx.guard_rule("the months count each contract that they post, once", counts_match)
+}
+
 // The rules check a sale's curve, a booking and a removal by these three, and not by the lookups
 // that the routes use, so that one slip can't pass both.
 fn State.gives_curve_of(self, contract: Contract) -> Bool {
@@ -44,119 +177,4 @@ fn State.allows_removal(self, contract: Contract) -> Bool {
   }
 
   contract.earned.is_empty() and later.is_empty()
-}
-
-pub State is saved_state.Stored {
-  // This runs after every change, whichever route or job made it. If a rule is broken, nothing is
-  // saved. state.tests breaks each on purpose.
-  fn rules(before: State, after: State, edit tx: Tx) {
-    // A new table won't compile until it's listed here.
-    State { curves, contracts, closes } = after
-
-    history_kept = contracts.all_changes(before.contracts, (_, was, now) => {
-      earlier = was else return true
-      later = now else return before.allows_removal(earlier)
-      later.continues(earlier)
-    })
-
-    kept_history =
-      tx.keeps_rule("a contract keeps its terms, its earnings and its refund", history_kept)
-    proved require kept_history
-
-    refunds_stay = contracts.all_changes(before.contracts, (_, was, now) => {
-      was?.cancellation is none or now?.cancellation == was?.cancellation
-    })
-
-    kept_refunds = tx.keeps_rule("a refund never changes, and never leaves the books", refunds_stay)
-    proved require kept_refunds
-
-    posted_by_close = contracts.all_changes(before.contracts, (_, was, now) => {
-      later = now else return true
-      every month, _ in later.earned {
-        (was is some(earlier) and earlier.earned.has(month))
-          or before.closes.get(month)?.progress is not none
-      }
-    })
-
-    kept_posting = tx.keeps_rule("a month is posted only during its close", posted_by_close)
-    proved require kept_posting
-
-    stays_closed = closes.all_old_rows(before.closes, close => close.progress is not none)
-    kept_closed = tx.keeps_rule("a closed month stays as it is", stays_closed)
-    proved require kept_closed
-
-    by_actuary = curves.all_changes(before.curves, (_, _, _) => tx.role == Team.actuaries.role)
-    tx.guard_rule("only an actuary changes a curve", by_actuary)
-
-    going_forward = curves.all_changes(before.curves, ((line, effective), _, _) => {
-      not before.has_sale_since(line, effective)
-        and (before.stage_of(effective.year_month()) is :open or not before.has_sales(line))
-    })
-
-    tx.guard_rule("a curve changes only after its line's sales and closes", going_forward)
-
-    by_sales = contracts.all_changes(before.contracts, (_, was, now) => {
-      tx.role == Team.sales.role
-        or (was is some(earlier)
-          and now is some(later)
-          and earlier.cancellation == later.cancellation)
-    })
-
-    tx.guard_rule("only sales add, cancel or remove a contract", by_sales)
-
-    has_curve = contracts.all_changes(before.contracts, (_, was, now) => {
-      was is not none or (now is some(new) and after.gives_curve_of(new))
-    })
-
-    kept_curve = tx.keeps_rule("a sale has the curve in force on its date", has_curve)
-    proved require kept_curve
-
-    sale_booked = contracts.all_changes(before.contracts, (_, was, now) => {
-      was is not none
-        or (now is some(new) and before.allows_booking(new.sale.sold_on, new.booked_in))
-    })
-
-    kept_sale_booked = tx.keeps_rule("a sale is booked in the first open month", sale_booked)
-    proved require kept_sale_booked
-
-    cancellation_booked = contracts.all_changes(before.contracts, (_, was, now) => {
-      if was?.cancellation is not none { return true }
-      canceled = now?.cancellation else return true
-      before.allows_booking(canceled.date, canceled.booked_in)
-    })
-
-    kept_cancellation_booked =
-      tx.keeps_rule("a cancellation is booked in the first open month", cancellation_booked)
-    proved require kept_cancellation_booked
-
-    begun_properly = closes.all_changes(before.closes, (month, was, _) => {
-      was is not none
-        or (tx.role == Team.finance.role
-          and before.next_to_close() == month
-          and before.month_being_closed() is none)
-    })
-
-    tx.guard_rule("finance closes one month at a time, in order", begun_properly)
-
-    totals_match = contracts.total_change(before.contracts, contract => contract.total_earned())
-      == closes.total_change(before.closes, close => close.earned)
-    tx.guard_rule("the months' totals add up to what the contracts earned", totals_match)
-
-    refunds_match = contracts.total_change(before.contracts, contract => contract.settled_refund())
-      == closes.total_change(before.closes, close => close.refunded)
-    tx.guard_rule("the months' refunds add up to what the contracts were refunded", refunds_match)
-
-    counts_match = contracts.total_change(before.contracts, contract => contract.earned.size)
-      == closes.total_change(before.closes, close => close.contracts)
-    tx.guard_rule("the months count each contract that they post, once", counts_match)
-
-    // These are about all of the rows, so they're proved for every route and job, and never run.
-    if not tx.skips_proof {
-      proved require if has_curves_in_force(before) { has_curves_in_force(after) }
-      proved require if totals_add_up(before) { totals_add_up(after) }
-      proved require if has_right_figures(before) { has_right_figures(after) }
-      proved require keeps_entries_due(before, after)
-      proved require keeps_begun_months(before, after)
-    }
-  }
 }
