@@ -75,8 +75,11 @@ test "a refund never leaves the books, even while its month is open" {
   var refunded = books()
   add_sale(edit refunded)
   cancel(edit refunded, "W-3", "2026-02")
-  expect broken_by(:sales, state => state.contracts.remove("W-3"), refunded)
+
+  id = each("W-2", "W-3")
+  expect broken_by(:sales, state => state.contracts.remove(id), refunded)
     .contains("never leaves the books")
+  expect refunded.contracts.get(id) is some(contract) and not refunded.allows_removal(contract)
 }
 
 test "a sale has the curve in force on its date" {
@@ -151,9 +154,10 @@ test "a month's refunded total and its count follow its contracts" {
 }
 
 test "a contract keeps its terms, its earnings and its refund" {
-  expect broken_by(:sales, state => state.contracts.remove("W-2")).contains("keeps its terms")
-
   original = washer("2026-01")
+  expect broken_by(:sales, state => state.contracts.put("W-1", original))
+    .contains("keeps its terms")
+
   var posted = washer("2026-01"), canceled = washer("2026-01")
   _ = posted.post(month_of("2026-01"), [])
   canceled.cancel(date("2026-01-01"), month_of("2026-01"))
@@ -171,7 +175,7 @@ test "a contract isn't removed once its month's close has begun, or it has been 
     post(edit sold, "W-3", "2026-02")
   }
 
-  expect broken_by(:sales, state => state.contracts.remove("W-3"), sold).contains("keeps its terms")
+  expect broken_by(:sales, state => state.contracts.remove("W-3"), sold).contains("removed only")
 }
 
 test "a month is posted only during its close" {

@@ -24,24 +24,32 @@ pub State is saved_state.Stored {
   }
 }
 
-// What's in the books stays there.
+// What's in the books stays there, apart from a mistaken sale that nothing has come of.
 fn check_history(before: State, after: State, edit tx: Tx) {
-  history_kept = after.contracts.all_changes(before.contracts, (_, was, now) => {
-    earlier = was else return true
-    later = now else return before.allows_removal(earlier)
-    later.continues(earlier)
-  })
-
-  kept_history =
-    tx.keeps_rule("a contract keeps its terms, its earnings and its refund", history_kept)
-  proved require kept_history
-
+  // The next two rules imply this one. It stands alone so that loosening either of them can't let a
+  // contract be refunded twice.
   refunds_stay = after.contracts.all_changes(before.contracts, (_, was, now) => {
     was?.cancellation is none or now?.cancellation == was?.cancellation
   })
 
   kept_refunds = tx.keeps_rule("a refund never changes, and never leaves the books", refunds_stay)
   proved require kept_refunds
+
+  edits_only_add = after.contracts.all_changes(before.contracts, (_, was, now) => {
+    if was is some(earlier) and now is some(later) { later.continues(earlier) } else { true }
+  })
+
+  kept_history =
+    tx.keeps_rule("a contract keeps its terms, its earnings and its refund", edits_only_add)
+  proved require kept_history
+
+  removals_allowed = after.contracts.all_changes(before.contracts, (_, was, now) => {
+    if was is some(removed) and now is none { before.allows_removal(removed) } else { true }
+  })
+
+  kept_removals =
+    tx.keeps_rule("a sale is removed only before its close or cancellation", removals_allowed)
+  proved require kept_removals
 
   posted_by_close = after.contracts.all_changes(before.contracts, (_, was, now) => {
     later = now else return true
@@ -167,7 +175,10 @@ fn State.allows_booking(self, date: Date, month: YearMonth) -> Bool {
 }
 
 fn State.allows_removal(self, contract: Contract) -> Bool {
-  claim result == (contract.earned.is_empty() and @is_open(contract.booked_in))
+  claim result
+    == (contract.earned.is_empty()
+      and contract.cancellation is none
+      and @is_open(contract.booked_in))
 
   later = @closes.all().from(contract.booked_in).keys()
   prove if later.first() is some(begun) {
@@ -176,5 +187,5 @@ fn State.allows_removal(self, contract: Contract) -> Bool {
       and @closes.entries().has((begun, close))
   }
 
-  contract.earned.is_empty() and later.is_empty()
+  contract.earned.is_empty() and contract.cancellation is none and later.is_empty()
 }
