@@ -10,6 +10,7 @@ import ./curve { Curve, Ppm }
 import ./paging { Paging }
 import ./proofs/balances { curve_keeps_amounts, keeps_begun_months }
 import ./proofs/progress { curve_keeps_figures, has_right_figures }
+import ./proofs/refits { curve_keeps_refits }
 import ./proofs/reruns { curve_keeps_entries, keeps_entries_due }
 import ./state { State, database }
 
@@ -71,9 +72,10 @@ pub fn record_curve(edit state: State, line: Code, effective: Date, curve: Curve
   }
 
   state.curves.put((line, effective), curve)
-  proof curve_keeps_figures(old state, state, line, effective)
-  proof curve_keeps_entries(old state, state, line, effective)
-  proof curve_keeps_amounts(old state, state, line, effective)
+  proof curve_keeps_refits(old state, state, line, effective)
+  proof curve_keeps_figures(old state, state)
+  proof curve_keeps_entries(old state, state)
+  proof curve_keeps_amounts(old state, state)
 }
 
 data CurvesReply is Json { curves: List<CurveReply>, next: Text? }

@@ -8,11 +8,11 @@ import time { Date, YearMonth }
 import ./contract { Contract }
 import ./earning { Refit, Standing, refits_through }
 import ./proofs/amounts {
-  Column, adds_up_to_line, amount_due, one_more_contract, earlier_refits, line_due, sum_due,
+  Column, adds_up_to_line, amount_due, line_due, one_more_contract, sum_due,
 }
 import ./proofs/figures { terms_of }
 import ./proofs/progress { has_right_figures, is_right, place_in }
-import ./proofs/refits { refits_among }
+import ./proofs/refits { earlier_refits, refits_among }
 import ./state { State }
 
 // One month's amounts, for a contract, a line or all of the lines.

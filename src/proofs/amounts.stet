@@ -1,10 +1,9 @@
 // The amounts that the rollforward has to show, in terms of the figures that the closes have to
 // post. They read neither the closes nor anything that was posted.
-import time { Date, YearMonth }
-import ../earning { Refit, refits_through }
+import time { YearMonth }
 import ../state { State }
 import ./figures { Terms, terms_of }
-import ./refits { CurveRow, is_refit, refits_among }
+import ./refits { CurveRow }
 
 pub type Column = opening | sold | earned | refunded | closing | current
 
@@ -104,37 +103,5 @@ pub proof fn one_more_contract(state: State, line: Text, ids: [Text], id: Text) 
       sum_due(state, line, ids + [id], month, column)
         == sum_due(state, line, ids, month, column) + amount_due(state, line, id, month, column)
     }
-  }
-}
-
-// So one lookup, for a report's last month, has the refits of each of its months.
-pub proof fn earlier_refits(
-  rows: [CurveRow],
-  line: Text,
-  effective: Date,
-  month: YearMonth,
-  last: YearMonth,
-) {
-  require month <= last
-
-  claim identical(
-    refits_through(refits_among(rows, line, effective, last), month),
-    refits_among(rows, line, effective, month),
-  )
-
-  decreases rows.size
-
-  if rows.last() is some(row) {
-    earlier = rows[..rows.size - 1]
-    refit = Refit { month: row.0.1.year_month(), curve: row.1 }
-    prove every through: YearMonth {
-      identical(
-        refits_among(rows, line, effective, through),
-        refits_among(earlier, line, effective, through)
-          + if is_refit(row, line, effective, through) { [refit] } else { [] },
-      )
-    }
-
-    earlier_refits(earlier, line, effective, month, last)
   }
 }

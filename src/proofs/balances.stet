@@ -1,13 +1,13 @@
 // Rules 7 to 9 of NOTES.md, for the amounts that rollforward.stet is proved to give.
-import time { Date, YearMonth }
+import time { YearMonth }
 import ../earning { earnings_never_fall }
 import ../state { State }
-import ./amounts { Column, amount_due, amount_for, contract_ids, line_due, same_sum, sum_due }
+import ./amounts { Column, amount_due, contract_ids, line_due, same_sum, sum_due }
 import ./books { earned_in, refunded_in }
 import ./cents { close_leaves_none_out }
-import ./figures { Terms, months_join, only_cancellations_reverse, terms_of }
-import ./progress { has_right_figures, is_right, place_in, refits_stay }
-import ./refits { CurveRow }
+import ./figures { months_join, only_cancellations_reverse, terms_of }
+import ./progress { has_right_figures, is_right, place_in }
+import ./refits { changes_only_later_refits }
 
 spec fn is_balanced(amount: fn(Column) -> Int) -> Bool {
   amount(:opening) + amount(:sold) - amount(:earned) - amount(:refunded) == amount(:closing)
@@ -146,22 +146,8 @@ pub proof fn same_amounts_give_the_same_row(
   )
 }
 
-pub proof fn curve_keeps_amounts(before: State, after: State, line: Text, effective: Date) {
-  require identical(after, State { ..before, curves: after.curves })
-  require after.curves.differs_only_at(before.curves, (line, effective))
-  require before.is_open(effective.year_month())
-    or every id: Text { before.contracts.row(id)?.line != line }
+pub proof fn curve_keeps_amounts(before: State, after: State) {
+  require changes_only_later_refits(before, after)
 
   claim keeps_begun_months(before, after)
-
-  prove every month: YearMonth {
-    every id: Text {
-      if not before.is_open(month) and before.contracts.row(id) is some(contract) {
-        identical(
-          terms_of(contract).refits(after.curves.entries(), month),
-          terms_of(contract).refits(before.curves.entries(), month),
-        )
-      }
-    }
-  }
 }

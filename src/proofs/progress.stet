@@ -8,7 +8,7 @@ import ./figures {
   Terms, is_taken_in, is_up_to_date, later_cancellation_waits, later_curve_waits,
   next_month_is_ready, taking_in_is_right, terms_of, unposted_is_up_to_date,
 }
-import ./refits { CurveRow, refits_among }
+import ./refits { CurveRow, changes_only_later_refits }
 
 pub spec fn is_after(turn: Turn, last_turn: Turn?) -> Bool {
   if last_turn is some(last) { turn > last } else { true }
@@ -134,29 +134,8 @@ pub proof fn cancellation_keeps_figures(
   }
 }
 
-// A curve that isn't one of these refits leaves them as they were.
-pub proof fn refits_stay(
-  before: State,
-  after: State,
-  key: (Text, Date),
-  line: Text,
-  effective: Date,
-  month: YearMonth,
-) {
-  require after.curves.differs_only_at(before.curves, key)
-  require key.0 != line or key.1.year_month() > month
-
-  claim identical(
-    refits_among(after.curves.entries(), line, effective, month),
-    refits_among(before.curves.entries(), line, effective, month),
-  )
-}
-
-pub proof fn curve_keeps_figures(before: State, after: State, line: Text, effective: Date) {
-  require identical(after, State { ..before, curves: after.curves })
-  require after.curves.differs_only_at(before.curves, (line, effective))
-  require before.is_open(effective.year_month())
-    or every id: Text { before.contracts.row(id)?.line != line }
+pub proof fn curve_keeps_figures(before: State, after: State) {
+  require changes_only_later_refits(before, after)
 
   claim if has_right_figures(before) { has_right_figures(after) }
 
@@ -168,21 +147,6 @@ pub proof fn curve_keeps_figures(before: State, after: State, line: Text, effect
     }
   } by {
     if before.contracts.row(id) is some(contract) and place_in(before) is some(at) {
-      prove every month: YearMonth {
-        if month <= at.month {
-          identical(terms_of(contract).refits(now, month), terms_of(contract).refits(was, month))
-        }
-      } by {
-        refits_stay(
-          before,
-          after,
-          (line, effective),
-          contract.line,
-          contract.curve_effective,
-          month,
-        )
-      }
-
       later_curve_waits(contract, was, now, at.month, at.has_reached(id, contract))
     }
   }

@@ -1,12 +1,12 @@
 // Rule 6 of NOTES.md. A month's figures are fixed as its close begins, and it ends with those,
 // whatever its batches were and whatever was saved between them.
-import time { Date, YearMonth }
+import time { YearMonth }
 import ../state { State }
 import ./books { earned_in, refunded_in }
 import ./cents { close_leaves_none_out }
 import ./figures { Terms, terms_of }
-import ./progress { has_right_figures, refits_stay }
-import ./refits { CurveRow }
+import ./progress { has_right_figures }
+import ./refits { CurveRow, changes_only_later_refits }
 
 // What a month's schedule has for one contract.
 pub spec data Entry { earned: Int, refunded: Int }
@@ -71,30 +71,8 @@ pub proof fn any_run_gives_the_same_figures(
   if ended.contracts.row(id) is some(contract) { close_leaves_none_out(ended, id, contract, month) }
 }
 
-pub proof fn curve_keeps_entries(before: State, after: State, line: Text, effective: Date) {
-  require identical(after, State { ..before, curves: after.curves })
-  require after.curves.differs_only_at(before.curves, (line, effective))
-  require before.is_open(effective.year_month())
-    or every id: Text { before.contracts.row(id)?.line != line }
+pub proof fn curve_keeps_entries(before: State, after: State) {
+  require changes_only_later_refits(before, after)
 
   claim keeps_entries_due(before, after)
-
-  prove every month: YearMonth {
-    if not before.is_open(month) {
-      every id: Text { entry_due(after, id, month) == entry_due(before, id, month) }
-    }
-  } by {
-    prove every id: Text { entry_due(after, id, month) == entry_due(before, id, month) } by {
-      if before.contracts.row(id) is some(contract) {
-        refits_stay(
-          before,
-          after,
-          (line, effective),
-          contract.line,
-          contract.curve_effective,
-          month,
-        )
-      }
-    }
-  }
 }
