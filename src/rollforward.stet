@@ -2,6 +2,8 @@
 //
 // Every amount comes from the contracts' terms and their lines' curves, and none from what a close
 // has posted. So a month is worked out the same way before, during and after its close.
+part proofs/tally
+
 import format { Flat }
 import json { Json }
 import time { Date, YearMonth }
@@ -12,7 +14,8 @@ import ./proofs/amounts {
 }
 import ./proofs/figures { terms_of }
 import ./proofs/progress { has_right_figures, is_right, place_in }
-import ./proofs/refits { earlier_refits, refits_among }
+import ./proofs/refits { earlier_refits }
+import ./refit_cache { RefitCache }
 import ./state { State }
 
 // One month's amounts, for a contract, a line or all of the lines.
@@ -76,34 +79,6 @@ fn contract_amounts(contract: Contract, month: YearMonth, standing: Standing) ->
   }
 }
 
-proof fn gives_amounts_due(
-  state: State,
-  id: Text,
-  contract: Contract,
-  month: YearMonth,
-  last: YearMonth,
-  standing: Standing,
-) {
-  require identical(state.contracts.row(id), some(contract)), month <= last
-  require contract.sale.stands_at(
-    standing,
-    month,
-    refits_through(terms_of(contract).refits(state.curves.entries(), last), month),
-  )
-
-  claim if has_right_figures(state) {
-    every column: Column {
-      contract_amounts(contract, month, standing).at(column)
-        == amount_due(state, contract.line, id, month, column)
-    }
-  }
-
-  earlier_refits(state.curves.entries(), contract.line, contract.curve_effective, month, last)
-  prove if has_right_figures(state) {
-    is_right(id, contract, state.curves.entries(), place_in(state))
-  }
-}
-
 // Adds the contract's amounts in each of `months` to `sums`.
 fn add_contract(
   edit sums: List<Amounts>,
@@ -134,21 +109,39 @@ fn add_contract(
   }
 }
 
-spec fn are_sums_of(
-  sums: [Amounts],
-  state: State,
-  line: Text,
-  ids: [Text],
-  months: [YearMonth],
-) -> Bool {
-  sums.size == months.size
-    and if has_right_figures(state) {
-      every at, month in months {
-        every column: Column {
-          sums[at].at(column) == sum_due(state, line, ids, month, column)
-        }
-      }
+// A line's running sums, one for each month. Only the proof keeps track of what's been `counted`.
+type Tally {
+  sums: List<Amounts>,
+  cache: RefitCache,
+  counted: ProofOnly<SpecSet<Text>> = proof_only(SpecSet<Text>()),
+}
+
+// Adds each of the line's contracts that were sold on `day`.
+fn Tally.add_day(edit self, state: State, line: Text, day: Date, months: [YearMonth]) {
+  proved require every i in 1..months.size { months[i - 1] <= months[i] }
+  proved require @adds_up(state, line, months)
+  proved require every id in @counted.keys() { state.sale_date(id, line) != day }
+
+  claim @adds_up(state, line, months)
+  claim every id: Text {
+    @counted.has(id) == ((old @counted).has(id) or state.sale_date(id, line) == day)
+  }
+
+  for row in state.contracts.all_with_key(it => it.sold_in_line, (line, day)) {
+    invariant @adds_up(state, line, months)
+    invariant every id: Text {
+      @counted.has(id)
+        == ((old @counted).has(id)
+          or (state.sale_date(id, line) == day and not _rest.rows_left().has(id)))
     }
+
+    (id, contract) = (row.key(), row.value())
+    prove contract.line == line
+    @cache.load(state, contract, months[months.size - 1])
+    add_contract(edit @sums, state, id, contract, months, @cache.refits)
+    proof one_more_contract(state, line, @counted, id)
+    @counted = proof_only(@counted.with_key(id))
+  }
 }
 
 // The line's amounts in each of `months`.
@@ -164,48 +157,18 @@ fn line_amounts(state: State, line: Text, months: [YearMonth]) -> List<Amounts> 
     }
   }
 
-  var sums = List.filled(months.size, Amounts {})
-  last = months.last() else return sums
+  if months.is_empty() { return [] }
 
-  // In order of sale, contracts with the same curve come together, and share one lookup of refits.
-  // This goes day by day since a proof only knows of one index key's walk that no row comes twice.
+  var tally = Tally { sums: List.filled(months.size, Amounts {}), cache: RefitCache() }
   days = state.sale_days(line)
-  var refits = List<Refit>(), refits_follow: Date? = none
-  spec var done: [Text] = []
-  for days_done, day in days {
-    invariant if refits_follow is some(effective) {
-      identical(refits, refits_among(state.curves.entries(), line, effective, last))
-    }
+  for done, day in days {
+    invariant tally.adds_up(state, line, months) and tally.covers(state, line, days[..done])
 
-    invariant done.all_distinct(id => id) and every id: Text {
-      done.has(id)
-        == (state.sale_date(id, line) is some(sold_on) and days[..days_done].has(sold_on))
-    }
-
-    for row in state.contracts.all_with_key(it => it.sold_in_line, (line, day)) {
-      invariant are_sums_of(sums, state, line, done, months)
-      invariant done.all_distinct(id => id) and every id: Text {
-        done.has(id)
-          == (state.sale_date(id, line) is some(sold_on)
-            and days[..days_done + 1].has(sold_on)
-            and not _rest.rows_left().has(id))
-      }
-
-      (id, contract) = (row.key(), row.value())
-      if refits_follow != contract.curve_effective {
-        refits = state.refits(line, contract.curve_effective, last)
-        refits_follow = contract.curve_effective
-      }
-
-      prove contract.line == line
-      add_contract(edit sums, state, id, contract, months, refits)
-      proof one_more_contract(state, line, done, id)
-      spec done += [id]
-    }
+    tally.add_day(state, line, day, months)
   }
 
-  proof adds_up_to_line(state, line, done)
-  sums
+  proof adds_up_to_line(state, line, tally.counted.keys())
+  tally.sums
 }
 
 pub type Status = closed | forecast

@@ -97,11 +97,16 @@ pub proof fn adds_up_to_line(state: State, line: Text, ids: [Text]) {
   }
 }
 
-pub proof fn one_more_contract(state: State, line: Text, ids: [Text], id: Text) {
+pub proof fn one_more_contract(state: State, line: Text, ids: SpecSet<Text>, id: Text) {
+  require not ids.has(id)
+
   claim every month: YearMonth {
     every column: Column {
-      sum_due(state, line, ids + [id], month, column)
-        == sum_due(state, line, ids, month, column) + amount_due(state, line, id, month, column)
+      sum_due(state, line, ids.with_key(id).keys(), month, column)
+        == sum_due(state, line, ids.keys(), month, column)
+          + amount_due(state, line, id, month, column)
     }
   }
+
+  prove identical(ids.with_key(id).keys(), ids.keys() + [id])
 }

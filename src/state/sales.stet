@@ -6,7 +6,9 @@ pub spec fn State.sale_date(self, id: Text, line: Text) -> Date? {
   if contract.line == line { contract.sale.sold_on } else { none }
 }
 
-// Each day on which the line had a sale, in order.
+// Each day on which the line had a sale, in order. This walks all of the line's contracts, and only
+// for the proof's sake. A report could add them up in one walk, but the prover knows that no row
+// comes twice only in the walk of a single index key, so `line_amounts` goes day by day.
 pub fn State.sale_days(self, line: Text) -> List<Date> {
   claim every id: Text {
     if @sale_date(id, line) is some(day) { result.has(day) }
