@@ -29,6 +29,8 @@
 //   limit on time, and main.tests sees that no route needs memory for every contract.
 // - A preview saves its curve, or differs from the upload. It's a read, which can't save, and runs
 //   the upload's own code on a copy of the books.
+//
+// `State.rules` is in state/rules.stet, and proofs/README.md says how the proofs fit together.
 
 import cores
 import settings

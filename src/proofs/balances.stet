@@ -1,4 +1,6 @@
-// Rules 7 to 9 of NOTES.md, for the amounts that rollforward.stet is proved to give.
+// Each row of the rollforward balances. A closed month's rows agree with its schedule and never
+// change, and a forecast is what the closes then give. This is all said of the amounts in
+// amounts.stet, which rollforward.stet is proved to give.
 import time { YearMonth }
 import ../earning { earnings_never_fall }
 import ../state { State }

@@ -1,4 +1,5 @@
-// Rule 5 of NOTES.md, for any data that the server can have saved.
+// No cent is lost or counted twice, in any data that the server can have saved. In the end, what a
+// contract earned and what was refunded add up to its price.
 import time { YearMonth }
 import ../contract { Contract }
 import ../earning { all_is_earned_in_the_end, earnings_never_fall }

@@ -1,5 +1,5 @@
-// Rule 6 of NOTES.md. A month's figures are fixed as its close begins, and it ends with those,
-// whatever its batches were and whatever was saved between them.
+// A close that's interrupted and rerun gives the figures of an uninterrupted one. They're fixed as
+// it begins, and it ends with those, whatever its batches were and whatever was saved between them.
 import time { YearMonth }
 import ../state { State }
 import ./books { earned_in, refunded_in }
