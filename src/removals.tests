@@ -5,7 +5,7 @@ import ./scenes {
   accountant, actuary, cancel, close, expect_refusal, get_report, listed_contracts, preview, remove,
   report_rows, schedule_rows, sell, start_close, upload, with_server,
 }
-import ./washers { cancel_february_sales, mistype_a_price, refund_first_washer }
+import ./washers { cancel_february_sales, mistype_a_price, refund_first_washer, sell_first_washer }
 
 with scenarios
 
@@ -227,5 +227,19 @@ test "a canceled sale stays whatever its refund, and a close that has begun is t
     _ = close("2026-01")
     expect_refusal(remove("W-1"), 409, "month_closed")
     expect_refusal(remove("W-2"), 409, "already_canceled")
+  })
+}
+
+test "of three like sales, one is removed, and a cancellation and a close each keep another" {
+  with_server(() => {
+    sell_first_washer()
+    for id in ["W-2", "W-3"] { _ = sell(id, "washers", 12_000, "2026-01-01") }
+    expect remove("W-1").status() == 200
+    expect cancel("W-2", "2026-01-20").int_at("cancellation.refund_cents") == 12_000
+    expect_refusal(remove("W-2"), 409, "already_canceled")
+
+    expect close("2026-01").json_at("totals")
+      == `{"contracts":2,"earned_cents":1200,"refunded_cents":12000}`
+    for id in ["W-2", "W-3"] { expect_refusal(remove(id), 409, "month_closed") }
   })
 }

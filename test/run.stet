@@ -25,7 +25,12 @@ fn main() {
   _ = api.close("2020-01", tries: 600, pause: 100ms)
 
   each_earned = highest_price * 800 / 1_000_000
-  expected = Totals { contracts: contract_count, earned_cents: contract_count * each_earned }
+  expected = Totals {
+    contracts: contract_count,
+    earned_cents: contract_count * each_earned,
+    refunded_cents: 0,
+  }
+
   if json.decode<Month>(api.get("/months/2020-01")).totals != expected {
     panic("the totals are wrong")
   }

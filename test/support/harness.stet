@@ -87,7 +87,7 @@ pub fn Api.load_largest_contracts(self, count: Int, sold_on: Str, points: [Int])
   }
 }
 
-pub data Totals { contracts: Int, earned_cents: Int }
+pub data Totals { contracts: Int, earned_cents: Int, refunded_cents: Int }
 data CloseReply is Json { status: Text, totals: Totals? }
 
 // Begins the month's close, unless it has begun, and returns its totals if it has ended.
