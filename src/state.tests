@@ -1,5 +1,6 @@
 // These tests break each rule in `State.rules` on purpose. The routes never do, so nothing else
 // would notice if a rule were weakened or removed.
+import sim
 import ./closing
 import ./earning { Cents, Sale }
 import ./samples { curve_of, date, month_of }
@@ -189,4 +190,34 @@ test "a closed month stays as it is" {
   expect broken_by(:finance, state => {
     _ = state.closes.update(month_of("2026-01"), close => { close.refunded = 0 })
   }).contains("stays as it is")
+}
+
+// Contracts with no rules, to show what `run_rules` takes for itself.
+type Unchecked { contracts: store.Table<Text, Contract, store.InMemory, ContractIndexes> }
+
+Unchecked is store.Tables
+
+Unchecked is saved_state.Stored {
+  fn rules(_before: Unchecked, _after: Unchecked, edit _tx: Tx) {}
+}
+
+// Each `all_changes` of the contracts adds about 5% to a close, even if its rule has nothing to say
+// of an edit. Each also allocates the same, so this counts them without a clock.
+test "the rules walk a close's batch at most seven times" {
+  var before = books()
+  for number in 0..500 { before.contracts.put(number.zero_pad(36), washer("2026-02")) }
+  add_close(edit before, "2026-02")
+  var after = copy before, tx = saved_state.fake_tx("", now)
+  closing.advance(edit after, month_of("2026-02"), 500)
+
+  one_walk = sim.bytes_allocated(() => {
+    _ = after.contracts.all_changes(before.contracts, (_, _, _) => true)
+  })
+
+  with_rules = sim.bytes_allocated(() => saved_state.run_rules(before, after, edit tx))
+  (was, is_now) =
+    (Unchecked { contracts: copy before.contracts }, Unchecked { contracts: copy after.contracts })
+  without_rules = sim.bytes_allocated(() => saved_state.run_rules(was, is_now, edit tx))
+  expect tx.broken_rule is none
+  expect (with_rules - without_rules) / one_walk <= 7
 }
