@@ -235,6 +235,8 @@ refunded totals and counts, taken together, are also checked against the contrac
   along the way, over three product lines, year ends, leap days, removals, and restarts in the
   middle of a close.
 - A report of 120 months on 100,000 contracts takes under 10 s.
+- Closes of 200,000 contracts give the right totals, even if the server is killed during one. Their
+  time is measured by hand, and a test only limits how often the rules walk over each batch.
 - No request needs memory for every contract. slow/large_month.stet, which is run by hand, closes a
   month of 2,000,000, and gets its schedule, its reports and its previews.
 - The largest batch of the largest contracts can be saved. slow/long_book.stet, which is run by

@@ -109,6 +109,27 @@ test "a sale or a cancellation is booked in the first open month" {
     .contains("a cancellation is booked")
 }
 
+test "a sale or a removal is checked even if the same change edits another contract" {
+  var sold = books()
+  for id in ["A-1", "Z-1"] { sold.contracts.put(id, washer("2026-02")) }
+  sold.contracts.put("W-4", washer("2026-01"))
+
+  // Each is sold or removed beside an edit that comes before or after it.
+  edited = each("A-1", "Z-1")
+  (sale, removes_one, rule) = each<(Contract?, Bool, Str)>(
+    (washer("2026-02", points: [1_000_000]), false, "curve in force"),
+    (washer("2026-01"), false, "a sale is booked"),
+    (none, true, "removed only"),
+    (washer("2026-02"), true, "removed only"),
+  )
+
+  expect broken_by(:sales, state => {
+    cancel(edit state, edited, "2026-02")
+    if sale is some(contract) { add_sale(edit state, contract) }
+    if removes_one { state.contracts.remove("W-4") }
+  }, sold).contains(rule)
+}
+
 fn add_close(edit state: State, month: Str) {
   state.closes.put(month_of(month), Close { progress: Progress {} })
 }

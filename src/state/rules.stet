@@ -8,9 +8,15 @@ pub State is saved_state.Stored {
     // A new table won't compile until it's listed here.
     State { curves: _, contracts: _, closes: _ } = after
 
-    check_history(before, after, edit tx)
+    // Three rules are only about contracts that are added or removed. This one walk lets a close
+    // skip their three, each of which would add about 5% to its time.
+    only_edits = after.contracts.all_changes(before.contracts, (_, was, now) => {
+      was is not none and now is not none
+    })
+
+    check_history(before, after, only_edits, edit tx)
     check_curves(before, after, edit tx)
-    check_sales(before, after, edit tx)
+    check_sales(before, after, only_edits, edit tx)
     check_closes(before, after, edit tx)
 
     // These are about all of the rows, so they're proved for every route and job, and never run.
@@ -25,7 +31,7 @@ pub State is saved_state.Stored {
 }
 
 // What's in the books stays there, apart from a mistaken sale that nothing has come of.
-fn check_history(before: State, after: State, edit tx: Tx) {
+fn check_history(before: State, after: State, only_edits: Bool, edit tx: Tx) {
   // The next two rules imply this one. It stands alone so that loosening either of them can't let a
   // contract be refunded twice.
   refunds_stay = after.contracts.all_changes(before.contracts, (_, was, now) => {
@@ -43,7 +49,7 @@ fn check_history(before: State, after: State, edit tx: Tx) {
     tx.keeps_rule("a contract keeps its terms, its earnings and its refund", edits_only_add)
   proved require kept_history
 
-  removals_allowed = after.contracts.all_changes(before.contracts, (_, was, now) => {
+  removals_allowed = only_edits or after.contracts.all_changes(before.contracts, (_, was, now) => {
     if was is some(removed) and now is none { before.allows_removal(removed) } else { true }
   })
 
@@ -81,7 +87,7 @@ fn check_curves(before: State, after: State, edit tx: Tx) {
 }
 
 // Who may record a sale or a cancellation, and how it's stored.
-fn check_sales(before: State, after: State, edit tx: Tx) {
+fn check_sales(before: State, after: State, only_edits: Bool, edit tx: Tx) {
   by_sales = after.contracts.all_changes(before.contracts, (_, was, now) => {
     tx.role == Team.sales.role
       or (was is some(earlier)
@@ -91,14 +97,14 @@ fn check_sales(before: State, after: State, edit tx: Tx) {
 
   tx.guard_rule("only sales add, cancel or remove a contract", by_sales)
 
-  has_curve = after.contracts.all_changes(before.contracts, (_, was, now) => {
+  has_curve = only_edits or after.contracts.all_changes(before.contracts, (_, was, now) => {
     was is not none or (now is some(new) and after.gives_curve_of(new))
   })
 
   kept_curve = tx.keeps_rule("a sale has the curve in force on its date", has_curve)
   proved require kept_curve
 
-  sale_booked = after.contracts.all_changes(before.contracts, (_, was, now) => {
+  sale_booked = only_edits or after.contracts.all_changes(before.contracts, (_, was, now) => {
     was is not none or (now is some(new) and before.allows_booking(new.sale.sold_on, new.booked_in))
   })
 
